@@ -1,0 +1,3 @@
+# Fair Shrinking Job Service
+
+An HTTP service that shrinks teams' failing integer vectors on shared workers. See SPEC.md.

@@ -1,0 +1,18 @@
+// Helpers for the tests that run the real server on a simulated network, disk and clock.
+import json
+import server/scenarios { TestClient, anonymous, as_user }
+import ./main
+
+pub fn with_server(scene: fn()) { scenarios.run(main.main, scene) }
+
+pub fn sign_up(name: Str) -> TestClient { signed_in_by("/join", name) }
+pub fn log_in(name: Str) -> TestClient { signed_in_by("/login", name) }
+
+fn signed_in_by(path: Str, name: Str) -> TestClient {
+  as_user(name).with_login(anonymous().post(path, "name={name}&password={name}+password", :form))
+}
+
+// Returns the new team's path.
+pub fn create_team(founder: TestClient, name: Str) -> Text {
+  "/teams/{founder.post("/teams", json.object().put("name", name).finish()).text_at("id")}"
+}
