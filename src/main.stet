@@ -9,11 +9,13 @@ import server/http
 import server/members
 import server/saved_state
 import ./accounts
+import ./catalog
 import ./state { database }
 import ./teams
 
 fn add_routes(edit router: http.Router<Text>) {
   accounts.add_routes(edit router)
+  catalog.add_routes(edit router)
   teams.add_routes(edit router)
   router.health("/healthz", () => true)
 }

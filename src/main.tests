@@ -1,7 +1,7 @@
 // Tests of the whole server. Those that take a customer find each route by themselves.
 import server/access_test { Customer }
 import server/request_search
-import server/scenarios { day, wait }
+import server/scenarios { anonymous, day, wait }
 import ./scenes { create_team, log_in, sign_up, with_server }
 
 with scenarios
@@ -29,5 +29,13 @@ test "an old session needs the password to delete the account" {
     wait(day)
     expect ann.delete("/me").status() == 403
     expect ann.call("DELETE", "/me", `{"password":"ann password"}`).status() == 204
+  })
+}
+
+test "anyone can read the catalog" {
+  with_server(() => {
+    catalog = anonymous().get("/properties")
+    expect catalog.int_at("properties.size") == 3
+    expect catalog.json_at("properties.1.example") == `{"name":"sum_under_bound","bound":100}`
   })
 }
