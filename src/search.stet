@@ -1,0 +1,70 @@
+// The search for the smallest failing vector. It tries one move at a time, in rounds, and keeps
+// each one after which the vector still fails. It ends after a round in which it kept none.
+//
+// A Search holds all that decides what happens next, and nothing here uses a clock or a random
+// number. That's what lets a saved one go on exactly as it would have.
+import ./catalog { Property, breaks }
+import ./moves { Move }
+import ./order { is_smaller }
+
+pub type Search {
+  pub readonly property: Property,
+  pub readonly vector: List<Int>,   // the smallest failing vector so far
+  pub readonly attempts: Size = 0,  // how many moves have been tried
+  pub readonly steps: Size = 0,     // how many of those were kept
+  next_move: Move?,                 // none once the search is done
+  has_shrunk_in_round: Bool = false,
+}
+  claim breaks(@vector, @property)
+
+// Returns none if the vector doesn't fail the property.
+pub fn Search.start(property: Property, take vector: List<Int>) -> Search? {
+  claim (result is not none) == breaks(old vector, property)
+  claim if result is some(search) { search.property == property and search.vector == old vector }
+
+  if property.holds_for(vector) { return none }
+  Search { property, next_move: moves.first_move(vector.size), vector }
+}
+
+pub fn Search.is_done(self) -> Bool { @next_move is none }
+
+// Tries the next move. One that's kept is tried again, since it often works twice.
+fn Search.attempt(edit self) {
+  claim @property == old @property
+  claim if @steps == old @steps {
+    @vector == old @vector
+  } else {
+    @steps == old @steps + 1 and is_smaller(@vector, old @vector)
+  }
+
+  move = @next_move else return
+  @attempts += 1
+  if move.applied_to(@vector) is some(moved) and not @property.holds_for(moved) {
+    @vector = moved
+    @steps += 1
+    @has_shrunk_in_round = true
+    return
+  }
+
+  @next_move = move.next(@vector.size)
+  if @next_move is none and @has_shrunk_in_round {
+    @next_move = moves.first_move(@vector.size)
+    @has_shrunk_in_round = false
+  }
+}
+
+// The uninterrupted run, which says what a job's result has to be.
+pub fn run_to_end(start: Search) -> Search {
+  claim result.is_done() and breaks(result.vector, start.property)
+  claim result.vector == start.vector or is_smaller(result.vector, start.vector)
+
+  var search = copy start
+  while not search.is_done() {
+    invariant search.property == start.property
+    invariant search.vector == start.vector or is_smaller(search.vector, start.vector)
+
+    search.attempt()
+  }
+
+  search
+}

@@ -1,0 +1,78 @@
+import ./catalog { Insertion, Limit }
+
+const lowest = Int.min_value()
+const highest = Int.max_value()
+const sorted = Property.sorted_after_insertion(Insertion { value: 3 })
+
+fn sum_under(bound: Int) -> Property { :sum_under_bound(Limit { bound }) }
+
+fn shrunk(property: Property, take vector: List<Int>) -> Search {
+  run_to_end(Search.start(property, vector) else panic("the test's vector fails"))
+}
+
+expect Search.start(sorted, [1, 2]) is none
+expect shrunk(sorted, [1, 5, 90, 70, 200]).vector == [0, -1]
+expect shrunk(sum_under(100), [60, -7, 60, 3]).vector == [100]
+expect shrunk(sum_under(-5), [1, 2]).vector == []
+expect shrunk(:no_equal_neighbors, [4, 9, -77, -77, 9]).vector == [0, 0]
+
+test "extreme numbers shrink like any others" {
+  expect shrunk(sorted, [highest, lowest]).vector == [0, -1]
+  expect shrunk(sum_under(highest), [highest - 1, lowest, highest - 1, highest]).vector == [highest]
+  expect shrunk(:no_equal_neighbors, [lowest, lowest]).vector == [0, 0]
+}
+
+test "a vector that can't shrink is returned unchanged" {
+  cases: List<(Property, List<Int>)> = [
+    (sorted, [0, -1]),
+    (sum_under(7), [7]),
+    (sum_under(0), []),
+    (:no_equal_neighbors, [0, 0]),
+  ]
+  for (property, vector) in cases {
+    search = shrunk(property, vector)
+    expect search.vector == vector and search.steps == 0
+  }
+}
+
+test "a long vector takes few attempts, even if every item is needed" {
+  expect shrunk(sum_under(10_000), List.filled(10_000, 1)).attempts < 1_000
+  expect shrunk(sorted, List.filled_by(10_000, i => if i == 5_000 { 0 } else { i })).attempts
+    < 1_000
+}
+
+// This says the order another way than order.stet does.
+fn rank(vector: [Int]) -> (Int, List<i128>) { (vector.size, vector.map(n => i128(n).abs())) }
+
+test "each step makes the vector smaller, and it still fails" (
+  property: Property,
+  vector: List<Int>,
+) {
+  var search = Search.start(property, vector) else return
+  while not search.is_done() {
+    before = copy search
+    search.attempt()
+    if search.steps == before.steps {
+      expect search.vector == before.vector
+    } else {
+      expect rank(search.vector) < rank(before.vector) and not property.holds_for(search.vector)
+    }
+  }
+}
+
+// Every vector of up to three items from -2 to 2.
+fn small_vectors() -> List<List<Int>> {
+  var all: List<List<Int>> = [[]]
+  for at in 0..(1 + 5 + 25) {
+    for item in -2..=2 { all.push(all[at] + [item]) }
+  }
+
+  all
+}
+
+test "the result is the one that a search by brute force finds" {
+  property = each(sorted, sum_under(-1), sum_under(2), Property.no_equal_neighbors)
+  failing = small_vectors().filter(vector => not property.holds_for(vector))
+  smallest = failing.min_by(vector => rank(vector)) else panic("some vector fails")
+  for vector in failing { expect shrunk(property, vector).vector == smallest }
+}
