@@ -3,6 +3,8 @@
 //
 // A Search holds all that decides what happens next, and nothing here uses a clock or a random
 // number. That's what lets a saved one go on exactly as it would have.
+part proofs/resuming
+
 import ./catalog { Property, breaks }
 import ./moves { Move }
 import ./order { is_smaller }
@@ -66,5 +68,31 @@ pub fn run_to_end(start: Search) -> Search {
     search.attempt()
   }
 
+  search
+}
+
+pub type SliceSize = Size where it >= 1
+
+// Makes up to `size` more attempts, and returns the step to save.
+pub fn run_slice(start: Search, size: SliceSize) -> Search {
+  // Resuming from there ends exactly as going on without a pause would have.
+  claim if run_to_end(start) returns whole and run_to_end(result) returns resumed {
+    resumed == whole
+  }
+
+  // A slice does all the work that it's allowed, and no more.
+  claim start.attempts <= result.attempts <= start.attempts + size
+  claim result.is_done() or result.attempts == start.attempts + size
+
+  var search = copy start
+  for made in 0..size {
+    invariant search == run_to_end.given(start).after(made).search
+    invariant search.attempts == start.attempts + made
+
+    if search.is_done() { break }
+    search.attempt()
+  }
+
+  proof resuming_follows_the_run(start, search.attempts - start.attempts, search)
   search
 }

@@ -76,3 +76,26 @@ test "the result is the one that a search by brute force finds" {
   smallest = failing.min_by(vector => rank(vector)) else panic("some vector fails")
   for vector in failing { expect shrunk(property, vector).vector == smallest }
 }
+
+test "slices of any sizes end as the uninterrupted run does" (
+  property: Property,
+  vector: List<Int>,
+  sizes: List<u8>,
+) {
+  start = Search.start(property, vector) else return
+  var saved = copy start
+  for size in sizes { saved = run_slice(saved, Int(size) + 1) }
+  expect run_to_end(saved) == run_to_end(start)
+}
+
+test "a search can be resumed from each of its steps" {
+  start = Search.start(sum_under(100), [60, -7, 60, 3]) else panic("the vector fails")
+  whole = run_to_end(start)
+  var saved = copy start
+  for _ in 0..whole.attempts {
+    expect not saved.is_done() and run_to_end(saved) == whole
+    saved = run_slice(saved, 1)
+  }
+
+  expect saved == whole and run_slice(saved, 1) == whole
+}
