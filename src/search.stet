@@ -3,7 +3,7 @@
 //
 // A Search holds all that decides what happens next, and nothing here uses a clock or a random
 // number. That's what lets a saved one go on exactly as it would have.
-part proofs/resuming
+part proofs/ending, proofs/resuming
 
 import ./catalog { Property, breaks }
 import ./moves { Move }
@@ -57,6 +57,7 @@ fn Search.attempt(edit self) {
 
 // The uninterrupted run, which says what a job's result has to be.
 pub fn run_to_end(start: Search) -> Search {
+  claim terminates
   claim result.is_done() and breaks(result.vector, start.property)
   claim result.vector == start.vector or is_smaller(result.vector, start.vector)
 
@@ -64,8 +65,22 @@ pub fn run_to_end(start: Search) -> Search {
   while not search.is_done() {
     invariant search.property == start.property
     invariant search.vector == start.vector or is_smaller(search.vector, start.vector)
+    decreases (
+      search.vector.size,
+      weight(search.vector),
+      left_of(search).rounds,
+      left_of(search).run_size,
+      left_of(search).items,
+      left_of(search).at_item,
+    )
 
+    spec before = search.vector
     search.attempt()
+    prove if search.vector != before {
+      search.vector.size < before.size or weight(search.vector) < weight(before)
+    } by {
+      smaller_weighs_less(search.vector, before)
+    }
   }
 
   search
