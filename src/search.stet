@@ -3,7 +3,7 @@
 //
 // A Search holds all that decides what happens next, and nothing here uses a clock or a random
 // number. That's what lets a saved one go on exactly as it would have.
-part proofs/ending, proofs/resuming
+part proofs/ending, proofs/resuming, proofs/smallest
 
 import ./catalog { Property, breaks }
 import ./moves { Move }
@@ -58,7 +58,8 @@ fn Search.attempt(edit self) {
 // The uninterrupted run, which says what a job's result has to be.
 pub fn run_to_end(start: Search) -> Search {
   claim terminates
-  claim result.is_done() and breaks(result.vector, start.property)
+  claim result.is_done() and result.property == start.property
+  claim breaks(result.vector, start.property)
   claim result.vector == start.vector or is_smaller(result.vector, start.vector)
 
   var search = copy start
