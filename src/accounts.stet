@@ -1,11 +1,14 @@
 // Signing up, logging in and leaving.
+import error
+import json { Json }
 import server/account
 import server/http { Anyone, NoLimit, Request, Response, SignedIn }
 import server/members
 import server/verbs { Verbs }
-import ./state { database }
+import ./state { database, State }
 
 pub fn add_routes(edit router: http.Router<Text>) {
+  router.read("GET /me", me)
   router.write("POST /logout", log_out)
 
   // These hash a password, so they get a longer time limit.
@@ -14,6 +17,16 @@ pub fn add_routes(edit router: http.Router<Text>) {
     group.write("POST /login", log_in)
     group.write("DELETE /me", leave)
   })
+
+  database.background(edit router, operator => {
+    members.clean_up_removed(operator, database, State.remove_from_a_team)
+  })
+}
+
+data Me is Json { id: Text, name: Text }
+
+fn me(caller: SignedIn<Text>) -> Me {
+  Me { id: caller.id, name: error.found(database.members().get(caller.id)).name }
 }
 
 // server/members limits these two itself.

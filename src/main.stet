@@ -7,11 +7,16 @@ import server/auth
 import server/config
 import server/http
 import server/members
+import server/private_rows
 import server/saved_state
+import ./access
 import ./accounts
 import ./catalog
 import ./state { database }
 import ./teams
+
+// These are the only ways to look inside a team's rows.
+claim never uses private_rows.read_as except [access.as_member]
 
 fn add_routes(edit router: http.Router<Text>) {
   accounts.add_routes(edit router)

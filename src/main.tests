@@ -2,20 +2,33 @@
 import server/access_test { Customer }
 import server/request_search
 import server/scenarios { anonymous, day, wait }
-import ./scenes { create_team, log_in, sign_up, with_server }
+import ./scenes { add_to_team, create_team, log_in, sign_up, with_server }
 
 with scenarios
 
 // A customer is a team.
 fn set_up_customer(name: Str) -> Customer {
-  (founder, spare) = (sign_up(name), log_in(name))
-  _ = create_team(founder, name)
-  Customer { people: [founder], leavers: [(spare, spare.new_request("POST", "/logout", ""))] }
+  (founder, session) = (sign_up(name), log_in(name))
+  (mate, spare) = (sign_up("{name}-mate"), sign_up("{name}-spare"))
+  team = create_team(founder, name)
+  _ = add_to_team(founder, team, mate)
+  spare_seat = add_to_team(founder, team, spare)
+  Customer {
+    people: [founder, mate],
+    leavers: [
+      (session, session.new_request("POST", "/logout", "")),
+      (spare, founder.new_request("DELETE", spare_seat, "")),
+    ],
+  }
 }
 
 test "each route keeps teams apart" {
   set_time_limit(5m)
-  access_test.run(with_server, set_up_customer)
+
+  // A person may be in several teams, and joins one by giving a member their id.
+  access_test.run(with_server, set_up_customer, [
+    :shared_input("PUT /teams/:team/members/:id", "id"),
+  ])
 }
 
 // This fails if a generated request breaks a rule in state.stet, causes a panic or gets a 500.

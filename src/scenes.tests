@@ -16,3 +16,10 @@ fn signed_in_by(path: Str, name: Str) -> TestClient {
 pub fn create_team(founder: TestClient, name: Str) -> Text {
   "/teams/{founder.post("/teams", json.object().put("name", name).finish()).text_at("id")}"
 }
+
+// Returns the path of the newcomer's seat.
+pub fn add_to_team(member: TestClient, team: Str, newcomer: TestClient) -> Text {
+  seat = "{team}/members/{newcomer.get("/me").text_at("id")}"
+  expect member.put(seat, "").status() == 204
+  seat
+}

@@ -4,24 +4,86 @@ import server/private_rows { Private }
 import server/saved_state { Tx }
 import server/store
 
+const max_teams_per_member = 100
+const max_members_per_team = 1_000
+
 pub type Name = Text where not it.is_blank() and it.size <= 200, "must be 1 to 200 bytes of text"
 
 pub data Team { name: Name }
 
-pub type State { pub teams: store.Table<Text, Private<Team>> = store.Table() }
+// A member's place in a team. All of a team's members have the same rights.
+pub data Seat {}
+pub data SeatIndexes { member: store.Index<Text> }
+
+pub SeatIndexes is store.Indexes<(Text, Text), Seat> {
+  fn add_keys(edit self, key: (Text, Text), _seat: Seat) { @member.add(key.1) }
+}
+
+// Each key is a team's id, or begins with one. Only access.stet can look inside a Private row.
+pub type State {
+  pub teams: store.Table<Text, Private<Team>> = store.Table(),
+  pub seats: store.Table<(Text, Text), Seat, store.InMemory, SeatIndexes> = store.Table(),
+}
+
 pub State is store.Tables
 
 pub const database = saved_state.Database<State>.new()
 
+pub fn State.is_member(self, team: Str, member: Str) -> Bool { @seats.has((team, member)) }
+
+pub fn State.teams_of(self, member: Str) -> List<Text> {
+  @seats.all_with_key(it => it.member, member).keys().map(((team, _)) => copy team)
+}
+
+pub fn State.remove_team(edit self, team: Str) {
+  State { teams: _, seats: _ } = self  // A new table won't compile until it's listed here.
+  @teams.remove(team)
+  _ = @seats.remove_range(:under(team))
+}
+
+// Takes a deleted account out of one of its teams, and returns false if it has none left. A team
+// goes with its last member, since nobody could manage it afterward.
+pub fn State.remove_from_a_team(edit self, edit tx: Tx, _member_id: Str) -> Bool {
+  team = @teams_of(tx.user_id).first() else return false
+  @seats.remove((team, tx.user_id))
+  if @seats.count_under(team) == 0 { @remove_team(team) }
+  true
+}
+
 pub State is saved_state.Stored {
   keeps_members = true
 
-  // This runs after every change, whoever made it. If a rule is broken, nothing is saved.
+  // This runs after every change, whoever made it. If a rule is broken, nothing is saved. The rules
+  // with a message are quotas, which a request may run into.
   fn rules(before: State, after: State, edit tx: Tx) {
-    State { teams } = after  // A new table won't compile until it's listed here.
+    State { teams, seats } = after  // A new table won't compile until it's listed here.
 
     // A row's owner decides who can read it.
     true_owners = teams.all_changes(before.teams, (id, _, row) => (row?.owner else id) == id)
     tx.guard_rule("a row belongs to the team in its key", true_owners)
+
+    by_members = seats.all_changes(before.seats, ((team, member), _, _) => {
+      before.is_member(team, tx.user_id) or (member == tx.user_id and not before.teams.has(team))
+    })
+
+    tx.guard_rule("only a team's members change who is in it", by_members)
+
+    has_members = teams.all_changes(before.teams, (id, _, _) => after.has_seats_if_there(id))
+      and seats.all_changes(before.seats, ((team, _), _, _) => after.has_seats_if_there(team))
+    tx.guard_rule("a team has members for just as long as it exists", has_members)
+
+    tx.guard_rule(
+      "teams and their members are limited",
+      seats.all_changes(before.seats, ((team, member), _, seat) => {
+        seat is none
+          or (seats.count_under(team) <= max_members_per_team
+            and seats.count_by(it => it.member, member) <= max_teams_per_member)
+      }),
+      message: "A team can have 1,000 members, and a member can be in 100 teams.",
+    )
   }
+}
+
+fn State.has_seats_if_there(self, team: Str) -> Bool {
+  @teams.has(team) == (@seats.count_under(team) > 0)
 }

@@ -1,17 +1,47 @@
 // These tests break each rule in `State.rules` on purpose. The routes never do, so nothing else
 // would notice if a rule were weakened or removed.
 
-// Returns whether the rules let `user_id` make this edit.
+// Returns whether the rules let `user_id` make this edit, when Ann is alone in the red team.
 fn is_allowed(user_id: Str, make_edit: fn(edit State)) -> Bool {
-  before = State {}
+  var before = State {}
+  add_team(edit before, "red", "ann")
   var after = copy before, tx = saved_state.fake_tx(user_id, Moment.epoch())
   make_edit(edit after)
   saved_state.run_rules(before, after, edit tx)
   tx.broken_rule is none
 }
 
+fn add_team(edit state: State, team: Str, founder: Str) {
+  state.teams.insert(team, Private(team, Team { name: "A team" }))
+  state.seats.insert((team, founder), Seat {})
+}
+
 test "a row belongs to the team in its key" {
-  team = Private("blue", Team { name: "Blue" })
-  expect is_allowed("ann", state => state.teams.insert("blue", team))
-  expect not is_allowed("ann", state => state.teams.insert("green", team))
+  team = Team { name: "Renamed" }
+  expect is_allowed("ann", state => state.teams.put("red", Private("red", team)))
+  expect not is_allowed("ann", state => state.teams.put("red", Private("blue", team)))
+}
+
+test "only a team's members change who is in it" {
+  expect is_allowed("ann", state => state.seats.put(("red", "bo"), Seat {}))
+  expect not is_allowed("bo", state => state.seats.put(("red", "bo"), Seat {}))
+  expect is_allowed("bo", state => add_team(edit state, "blue", "bo"))
+  expect not is_allowed("bo", state => add_team(edit state, "blue", "ann"))
+  expect is_allowed("ann", state => state.remove_team("red"))
+  expect not is_allowed("bo", state => state.remove_team("red"))
+}
+
+test "a team has members for just as long as it exists" {
+  expect not is_allowed("ann", state => state.seats.remove(("red", "ann")))
+  expect not is_allowed("ann", state => state.teams.remove("red"))
+}
+
+test "teams and their members are limited" {
+  extra = each(0, 1)
+  expect is_allowed("ann", state => for i in 1..100 + extra { add_team(edit state, "{i}", "ann") })
+    == (extra == 0)
+  expect is_allowed(
+    "ann",
+    state => for i in 1..1_000 + extra { state.seats.put(("red", "{i}"), Seat {}) },
+  ) == (extra == 0)
 }

@@ -1,19 +1,90 @@
-// The routes for teams.
+// The routes for teams and their members.
+import error
 import json { Json }
 import server/http { Created, Reply, Request, Response, SignedIn }
 import server/private_rows { Private }
 import server/verbs { Verbs }
-import ./state { database, Name, Team }
+import ./access
+import ./state { database, Name, Seat, Team }
 
-pub fn add_routes(edit router: http.Router<Text>) { router.write("POST /teams", create) }
+pub fn add_routes(edit router: http.Router<Text>) {
+  router.write("POST /teams", create)
+  router.read("GET /teams", list)
+  router.write("DELETE /teams/:team", delete)
+  router.read("GET /teams/:team/members", list_members)
+  router.write("PUT /teams/:team/members/:id", add_member)
+  router.write("DELETE /teams/:team/members/:id", remove_member)
+}
 
 data NewTeam is Json { name: Name }
-data TeamView is Json { id: Text, name: Text }
+data Named is Json { id: Text, name: Text }
+data Teams is Json { teams: List<Named> }
+data Members is Json { members: List<Named> }
 
 fn create(caller: SignedIn<Text>, request: Request, new: NewTeam) -> Response {
   database.write(request, caller, (state, tx) => {
     id = tx.new_id()
     state.teams.insert(id, Private(id, Team { name: new.name }))
-    Created(TeamView { id, name: new.name }).respond()
+    state.seats.insert((id, tx.user_id), Seat {})
+    Created(Named { id, name: new.name }).respond()
+  })
+}
+
+fn list(caller: SignedIn<Text>, request: Request) -> Teams {
+  database.read(request, state => {
+    teams = state.teams_of(caller.id).map(id => {
+      stored = state.teams.get(id) else panic("a seat's team exists")
+      Named { id, name: access.as_member(state, caller, id).open(stored).name }
+    })
+
+    Teams { teams }
+  })
+}
+
+fn delete(caller: SignedIn<Text>, request: Request, team: Str) -> Response {
+  database.write(request, caller, (state, _) => {
+    _ = access.as_member(state, caller, team)
+    state.remove_team(team)
+    http.empty(204)
+  })
+}
+
+fn list_members(caller: SignedIn<Text>, request: Request, team: Str) -> Members {
+  accounts = database.members()
+  database.read(request, state => {
+    _ = access.as_member(state, caller, team)
+
+    // A deleted account keeps its seat until the background task gets to it.
+    seats = state.seats.all().under(team).keys()
+    Members {
+      members: seats.filter_map(((_, id)) => Named { id, name: (try accounts.get(id)).name }),
+    }
+  })
+}
+
+// This takes an id and not a name, so that a stranger can't put someone in a team by guessing.
+fn add_member(caller: SignedIn<Text>, request: Request, team: Str, id: Str) -> Response {
+  database.write(request, caller, (state, tx) => {
+    _ = access.as_member(state, caller, team)
+    _ = error.found(tx.members.get(id))
+    state.seats.put((team, id), Seat {})
+    http.empty(204)
+  })
+}
+
+fn remove_member(caller: SignedIn<Text>, request: Request, team: Str, id: Str) -> Response {
+  database.write(request, caller, (state, tx) => {
+    _ = access.as_member(state, caller, team)
+    if not state.is_member(team, id) { fail error.not_found() }
+    if state.seats.count_under(team) == 1 {
+      fail error.conflict(
+        "the last member can't leave, but can delete the team",
+        code: "last_member",
+      )
+    }
+
+    state.seats.remove((team, id))
+    tx.withhold_stored_responses(id)
+    http.empty(204)
   })
 }

@@ -1,5 +1,6 @@
-import server/scenarios { anonymous, kill, start }
-import ./scenes { sign_up, with_server }
+import tasks
+import server/scenarios { anonymous, becomes_true, kill, start, stored_rows }
+import ./scenes { add_to_team, create_team, sign_up, with_server }
 
 with scenarios
 
@@ -19,5 +20,44 @@ test "a team is made once for each idempotency key, even across a crash" {
     kill()
     start([])
     expect ann.post("/teams", `{"name":"Red"}`).text_at("id") == id
+  })
+}
+
+test "someone sees a team only while they're in it" {
+  with_server(() => {
+    (ann, bo) = (sign_up("ann"), sign_up("bo"))
+    team = create_team(ann, "Red")
+    expect bo.put("{team}/members/{bo.get("/me").text_at("id")}", "").status() == 404
+    expect ann.put("{team}/members/nobody", "").status() == 404
+
+    seat = add_to_team(ann, team, bo)
+    expect bo.get("/teams").text_at("teams.0.name") == "Red"
+    expect bo.get("{team}/members").int_at("members.size") == 2
+
+    expect ann.delete(seat).status() == 204
+    expect bo.get("/teams").int_at("teams.size") == 0
+    expect bo.get("{team}/members").status() == 404 and bo.delete(team).status() == 404
+  })
+}
+
+test "when the last two members leave at once, one has to stay" {
+  with_server(() => {
+    people = [sign_up("ann"), sign_up("bo")]
+    team = create_team(people[0], "Red")
+    seats = people.map(person => add_to_team(people[0], team, person))
+    statuses =
+      simulate(only: [], () => tasks.map_index(2, i => people[i].delete(seats[i]).status()))
+    expect statuses.sorted() == [204, 409]
+  })
+}
+
+test "a deleted account leaves its teams, and those with nobody else are deleted" {
+  with_server(() => {
+    (ann, bo) = (sign_up("ann"), sign_up("bo"))
+    (_, team) = (create_team(ann, "Solo"), create_team(ann, "Shared"))
+    _ = add_to_team(ann, team, bo)
+    expect ann.delete("/me").status() == 204
+    expect becomes_true(1m, () => stored_rows("teams").size == 1 and stored_rows("seats").size == 1)
+    expect bo.get("{team}/members").text_at("members.0.name") == "bo"
   })
 }
