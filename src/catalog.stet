@@ -53,7 +53,7 @@ pub fn add_routes(edit router: http.Router<Text>) { router.read("GET /properties
 data Entry { holds_when: Text, example: Property }
 data Catalog is Json { properties: List<Entry> }
 
-const examples: List<Property> = [
+pub const examples: List<Property> = [
   :sorted_after_insertion(Insertion { value: 0 }),
   :sum_under_bound(Limit { bound: 100 }),
   :no_equal_neighbors,

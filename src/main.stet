@@ -12,6 +12,7 @@ import server/saved_state
 import ./access
 import ./accounts
 import ./catalog
+import ./jobs
 import ./state { database }
 import ./teams
 
@@ -22,6 +23,7 @@ fn add_routes(edit router: http.Router<Text>) {
   accounts.add_routes(edit router)
   catalog.add_routes(edit router)
   teams.add_routes(edit router)
+  jobs.add_routes(edit router)
   router.health("/healthz", () => true)
 }
 

@@ -1,6 +1,7 @@
 // Helpers for the tests that run the real server on a simulated network, disk and clock.
 import json
 import server/scenarios { TestClient, anonymous, as_user }
+import ./catalog { Property }
 import ./main
 
 pub fn with_server(scene: fn()) { scenarios.run(main.main, scene) }
@@ -22,4 +23,13 @@ pub fn add_to_team(member: TestClient, team: Str, newcomer: TestClient) -> Text 
   seat = "{team}/members/{newcomer.get("/me").text_at("id")}"
   expect member.put(seat, "").status() == 204
   seat
+}
+
+pub fn case_json(property: Property, vector: List<Int>, label: Str = "") -> Text {
+  json.object().put("property", property).put("vector", vector).put("label", label).finish()
+}
+
+// Returns the new job's path.
+pub fn submit_case(client: TestClient, team: Str, property: Property, vector: List<Int>) -> Text {
+  "{team}/jobs/{client.post("{team}/jobs", case_json(property, vector)).text_at("id")}"
 }

@@ -5,6 +5,7 @@
 // number. That's what lets a saved one go on exactly as it would have.
 part proofs/ending, proofs/resuming, proofs/smallest
 
+import server/store
 import ./catalog { Property, breaks }
 import ./moves { Move }
 import ./order { is_smaller }
@@ -18,6 +19,8 @@ pub type Search {
   has_shrunk_in_round: Bool = false,
 }
   claim breaks(@vector, @property)
+
+pub Search is store.Row
 
 // Returns none if the vector doesn't fail the property.
 pub fn Search.start(property: Property, take vector: List<Int>) -> Search? {

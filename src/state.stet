@@ -3,9 +3,12 @@
 import server/private_rows { Private }
 import server/saved_state { Tx }
 import server/store
+import ./search { Search }
 
 const max_teams_per_member = 100
 const max_members_per_team = 1_000
+const max_jobs_per_team = 10_000
+const max_items_per_team = 10_000_000
 
 pub type Name = Text where not it.is_blank() and it.size <= 200, "must be 1 to 200 bytes of text"
 
@@ -19,10 +22,25 @@ pub SeatIndexes is store.Indexes<(Text, Text), Seat> {
   fn add_keys(edit self, key: (Text, Text), _seat: Seat) { @member.add(key.1) }
 }
 
+pub type Label = Text where it.size <= 200, "can have up to 200 bytes"
+pub type Vector = List<Int> where it.size <= 100_000, "can have up to 100,000 items"
+
+// A submitted case. `search` is its saved step.
+pub data Job { label: Label, submitted: Vector, submitted_at: Moment, search: Search }
+
+pub data JobIndexes { items: store.Index<Text> }
+
+pub JobIndexes is store.Indexes<(Text, Text), Private<Job>> {
+  fn add_keys(edit self, key: (Text, Text), stored: Private<Job>) {
+    @items.add_amount(key.0, stored.read_for_index(@items).submitted.size)
+  }
+}
+
 // Each key is a team's id, or begins with one. Only access.stet can look inside a Private row.
 pub type State {
   pub teams: store.Table<Text, Private<Team>> = store.Table(),
   pub seats: store.Table<(Text, Text), Seat, store.InMemory, SeatIndexes> = store.Table(),
+  pub jobs: store.Table<(Text, Text), Private<Job>, store.InMemory, JobIndexes> = store.Table(),
 }
 
 pub State is store.Tables
@@ -36,9 +54,10 @@ pub fn State.teams_of(self, member: Str) -> List<Text> {
 }
 
 pub fn State.remove_team(edit self, team: Str) {
-  State { teams: _, seats: _ } = self  // A new table won't compile until it's listed here.
+  State { teams: _, seats: _, jobs: _ } = self  // A new table won't compile until it's listed here.
   @teams.remove(team)
   _ = @seats.remove_range(:under(team))
+  _ = @jobs.remove_range(:under(team))
 }
 
 // Takes a deleted account out of one of its teams, and returns false if it has none left. A team
@@ -56,10 +75,11 @@ pub State is saved_state.Stored {
   // This runs after every change, whoever made it. If a rule is broken, nothing is saved. The rules
   // with a message are quotas, which a request may run into.
   fn rules(before: State, after: State, edit tx: Tx) {
-    State { teams, seats } = after  // A new table won't compile until it's listed here.
+    State { teams, seats, jobs } = after  // A new table won't compile until it's listed here.
 
     // A row's owner decides who can read it.
     true_owners = teams.all_changes(before.teams, (id, _, row) => (row?.owner else id) == id)
+      and jobs.all_changes(before.jobs, ((team, _), _, row) => (row?.owner else team) == team)
     tx.guard_rule("a row belongs to the team in its key", true_owners)
 
     by_members = seats.all_changes(before.seats, ((team, member), _, _) => {
@@ -71,6 +91,23 @@ pub State is saved_state.Stored {
     has_members = teams.all_changes(before.teams, (id, _, _) => after.has_seats_if_there(id))
       and seats.all_changes(before.seats, ((team, _), _, _) => after.has_seats_if_there(team))
     tx.guard_rule("a team has members for just as long as it exists", has_members)
+
+    by_team = jobs.all_changes(before.jobs, ((team, _), _, _) => before.is_member(team, tx.user_id))
+    tx.guard_rule("only its team submits or deletes a job", by_team)
+
+    has_team = jobs.all_changes(before.jobs, ((team, _), _, job) => job is none or teams.has(team))
+      and teams.all_changes(before.teams, (id, _, _) => teams.has(id) or jobs.count_under(id) == 0)
+    tx.guard_rule("a job doesn't outlive its team", has_team)
+
+    tx.guard_rule(
+      "a team's jobs are limited",
+      jobs.all_changes(before.jobs, ((team, _), old_job, _) => {
+        old_job is not none
+          or (jobs.count_under(team) <= max_jobs_per_team
+            and jobs.sum_by(it => it.items, team) <= max_items_per_team)
+      }),
+      message: "A team can keep 10,000 jobs, with 10,000,000 items in all. Delete some.",
+    )
 
     tx.guard_rule(
       "teams and their members are limited",

@@ -1,10 +1,12 @@
 // These tests break each rule in `State.rules` on purpose. The routes never do, so nothing else
 // would notice if a rule were weakened or removed.
 
-// Returns whether the rules let `user_id` make this edit, when Ann is alone in the red team.
+// Returns whether the rules let `user_id` make this edit, when Ann is alone in the red team, which
+// has one job.
 fn is_allowed(user_id: Str, make_edit: fn(edit State)) -> Bool {
   var before = State {}
   add_team(edit before, "red", "ann")
+  before.jobs.insert(("red", "job"), new_job("red"))
   var after = copy before, tx = saved_state.fake_tx(user_id, Moment.epoch())
   make_edit(edit after)
   saved_state.run_rules(before, after, edit tx)
@@ -20,6 +22,7 @@ test "a row belongs to the team in its key" {
   team = Team { name: "Renamed" }
   expect is_allowed("ann", state => state.teams.put("red", Private("red", team)))
   expect not is_allowed("ann", state => state.teams.put("red", Private("blue", team)))
+  expect not is_allowed("ann", state => state.jobs.put(("red", "new"), new_job("blue")))
 }
 
 test "only a team's members change who is in it" {
@@ -44,4 +47,40 @@ test "teams and their members are limited" {
     "ann",
     state => for i in 1..1_000 + extra { state.seats.put(("red", "{i}"), Seat {}) },
   ) == (extra == 0)
+}
+
+fn new_job(team: Str, length: Size = 2) -> Private<Job> {
+  submitted = List.filled(length, 7)
+  search = Search.start(:no_equal_neighbors, submitted) else panic("its neighbors are equal")
+  Private(team, Job { label: "", submitted, submitted_at: Moment.epoch(), search })
+}
+
+test "only its team submits or deletes a job" {
+  expect is_allowed("ann", state => state.jobs.put(("red", "new"), new_job("red")))
+  expect is_allowed("ann", state => state.jobs.remove(("red", "job")))
+  for outsider in ["bo", ""] {
+    expect not is_allowed(outsider, state => state.jobs.put(("red", "new"), new_job("red")))
+    expect not is_allowed(outsider, state => state.jobs.remove(("red", "job")))
+  }
+}
+
+test "a job doesn't outlive its team" {
+  expect not is_allowed("ann", state => {
+    state.teams.remove("red")
+    state.seats.remove(("red", "ann"))
+  })
+}
+
+fn may_add_jobs(count: Int, length: Size) -> Bool {
+  job = new_job("red", length)
+  is_allowed("ann", state => {
+    state.jobs.remove(("red", "job"))
+    for i in 0..count { state.jobs.put(("red", "{i}"), job) }
+  })
+}
+
+test "a team's jobs are limited" {
+  set_time_limit(120s)
+  expect may_add_jobs(10_000, 2) and not may_add_jobs(10_001, 2)
+  expect may_add_jobs(100, 100_000) and not may_add_jobs(101, 100_000)
 }

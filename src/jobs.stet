@@ -1,0 +1,122 @@
+// The routes that submit cases and fetch their results.
+import error
+import json { Json }
+import server/http { Created, Reply, Request, Response, SignedIn }
+import server/private_rows { Private }
+import server/verbs { Verbs }
+import ./access
+import ./catalog { Property }
+import ./search { Search }
+import ./state { database, Job, Label, Vector }
+
+pub fn add_routes(edit router: http.Router<Text>) {
+  // This has room for the longest vector of the longest numbers, even with one on each line.
+  router.with(http.Options { max_body: 4 << 20 }, group => {
+    group.write("POST /teams/:team/jobs", submit)
+  })
+
+  router.read("GET /teams/:team/jobs", list)
+  router.read("GET /teams/:team/jobs/:id", show)
+  router.read("GET /teams/:team/jobs/:id/vectors", show_vectors)
+  router.write("DELETE /teams/:team/jobs/:id", delete)
+}
+
+type Status = shrinking | done
+
+// This leaves out the long vectors, since scripts poll it.
+data JobView {
+  id: Text,
+  label: Text,
+  property: Property,
+  submitted_at: Moment,
+  submitted_length: Int,
+  status: Status,
+  steps: Int,
+  attempts: Int,
+  result: List<Int>?,
+}
+
+JobView is Json { writes_null = true }
+
+fn view(id: Str, job: Job) -> JobView {
+  // A vector that may still shrink is never given as the result.
+  claim if result.result is some(vector) {
+    job.search.is_done() and vector == job.search.vector and catalog.breaks(vector, result.property)
+  }
+
+  claim (result.status is :done) == (result.result is not none)
+
+  search = job.search
+  JobView {
+    id,
+    label: job.label,
+    property: search.property,
+    submitted_at: job.submitted_at,
+    submitted_length: job.submitted.size,
+    status: if search.is_done() { :done } else { :shrinking },
+    steps: search.steps,
+    attempts: search.attempts,
+    result: if search.is_done() { some(search.vector) } else { none },
+  }
+}
+
+data Case is Json { property: Property, vector: Vector, label: Label = "" }
+
+fn submit(caller: SignedIn<Text>, request: Request, team: Str, case: Case) -> Response {
+  start = Search.start(case.property, case.vector)  // Other writers needn't wait for this.
+  database.write(request, caller, (state, tx) => {
+    _ = access.as_member(state, caller, team)
+    search =
+      start else fail error.new(422, "the property holds for that vector", code: "does_not_fail")
+    job = Job { label: case.label, submitted: case.vector, submitted_at: tx.now, search }
+    id = tx.new_id()
+    response = Created(view(id, job)).respond()
+    state.jobs.insert((team, id), Private(team, job))
+    response
+  })
+}
+
+type PageSize = Int where 1 <= it <= 200
+data Wanted is http.Query { from: Text = "", limit: PageSize = 50 }
+
+data JobPage { jobs: List<JobView>, next: Text? }
+JobPage is Json { writes_null = true }
+
+fn list(caller: SignedIn<Text>, request: Request, team: Str, wanted: Wanted) -> JobPage {
+  database.read(request, state => {
+    viewer = access.as_member(state, caller, team)
+    newest_first = state.jobs.all().under(team).reversed()
+    page = newest_first.page(wanted.from, wanted.limit, ((_, id), stored) => {
+      some(view(id, viewer.open(stored)))
+    })
+
+    JobPage { jobs: page.items, next: page.next }
+  })
+}
+
+fn show(caller: SignedIn<Text>, request: Request, team: Str, id: Str) -> JobView {
+  database.read(request, state => {
+    viewer = access.as_member(state, caller, team)
+    error.found(state.jobs.read((team, id), stored => view(id, viewer.open(stored))))
+  })
+}
+
+data Vectors is Json { submitted: List<Int>, smallest_so_far: List<Int> }
+
+fn show_vectors(caller: SignedIn<Text>, request: Request, team: Str, id: Str) -> Vectors {
+  database.read(request, state => {
+    viewer = access.as_member(state, caller, team)
+    stored = error.found(state.jobs.get((team, id)))
+    job = viewer.open(stored)
+    Vectors { submitted: job.submitted, smallest_so_far: job.search.vector }
+  })
+}
+
+fn delete(caller: SignedIn<Text>, request: Request, team: Str, id: Str) -> Response {
+  database.write(request, caller, (state, _) => {
+    _ = access.as_member(state, caller, team)
+    if not state.jobs.has((team, id)) { fail error.not_found() }
+    state.jobs.remove((team, id))
+    http.empty(204)
+  })
+}
