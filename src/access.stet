@@ -17,6 +17,9 @@ pub fn as_member(state: State, caller: SignedIn<Text>, team: Str) -> Viewer {
   Viewer { reader: private_rows.read_as(team) }
 }
 
+// Workers serve every team. package.stet keeps other modules from calling this.
+pub fn as_worker(team: Str) -> Viewer { Viewer { reader: private_rows.read_as(team) } }
+
 // Fails with 404 if the row is another team's.
 pub fn Viewer.open<T>(self, stored: Private<T>) -> read T {
   from stored

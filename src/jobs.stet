@@ -8,6 +8,7 @@ import ./access
 import ./catalog { Property }
 import ./search { Search }
 import ./state { database, Job, Label, Vector }
+import ./workers
 
 pub fn add_routes(edit router: http.Router<Text>) {
   // This has room for the longest vector of the longest numbers, even with one on each line.
@@ -64,16 +65,26 @@ data Case is Json { property: Property, vector: Vector, label: Label = "" }
 
 fn submit(caller: SignedIn<Text>, request: Request, team: Str, case: Case) -> Response {
   start = Search.start(case.property, case.vector)  // Other writers needn't wait for this.
-  database.write(request, caller, (state, tx) => {
+  response = database.write(request, caller, (state, tx) => {
     _ = access.as_member(state, caller, team)
     search =
       start else fail error.new(422, "the property holds for that vector", code: "does_not_fail")
-    job = Job { label: case.label, submitted: case.vector, submitted_at: tx.now, search }
+    job = Job {
+      label: case.label,
+      submitted: case.vector,
+      submitted_at: tx.now,
+      search,
+      waiting_since: tx.now,
+    }
+
     id = tx.new_id()
-    response = Created(view(id, job)).respond()
+    created = Created(view(id, job)).respond()
     state.jobs.insert((team, id), Private(team, job))
-    response
+    created
   })
+
+  workers.check_for_work.wake_all()
+  response
 }
 
 type PageSize = Int where 1 <= it <= 200

@@ -15,15 +15,17 @@ import ./catalog
 import ./jobs
 import ./state { database }
 import ./teams
+import ./workers
 
 // These are the only ways to look inside a team's rows.
-claim never uses private_rows.read_as except [access.as_member]
+claim never uses private_rows.read_as except [access.as_member, access.as_worker, state.State.rules]
 
-fn add_routes(edit router: http.Router<Text>) {
+fn add_routes(edit router: http.Router<Text>, pool: workers.Pool) {
   accounts.add_routes(edit router)
   catalog.add_routes(edit router)
   teams.add_routes(edit router)
   jobs.add_routes(edit router)
+  router.background(() => workers.run(pool))
   router.health("/healthz", () => true)
 }
 
@@ -35,7 +37,12 @@ pub fn main() {
   system.private_file_modes()  // so that this machine's other users can't read what it saves
   host = settings.host("HOST") else "127.0.0.1"
   port = settings.port("PORT") else 8080
-  http_config = http.Config { max_body: 65_536, logged_params: ["team", "id"] }
+  pool = workers.pool_from_settings()
+  http_config = http.Config {
+    max_body: 65_536,
+    calls_per_tenant: 128,  // so that a flood of requests leaves room for other teams' too
+    logged_params: ["team", "id"],
+  }
 
   // Check the settings first, since opening the data may upgrade it, and that can't be undone.
   http_config.validate(host)
@@ -47,7 +54,7 @@ pub fn main() {
         http_config,
         sign_in,
         http.coded_errors,
-        add_routes,
+        (edit router) => add_routes(edit router, pool),
         store: database.upkeep(),
       )
     })

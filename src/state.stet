@@ -25,14 +25,22 @@ pub SeatIndexes is store.Indexes<(Text, Text), Seat> {
 pub type Label = Text where it.size <= 200, "can have up to 200 bytes"
 pub type Vector = List<Int> where it.size <= 100_000, "can have up to 100,000 items"
 
-// A submitted case. `search` is its saved step.
-pub data Job { label: Label, submitted: Vector, submitted_at: Moment, search: Search }
+pub data Job {
+  label: Label,
+  submitted: Vector,
+  submitted_at: Moment,
+  search: Search,         // the saved step
+  waiting_since: Moment,  // when it was submitted, or last had a slice
+}
 
-pub data JobIndexes { items: store.Index<Text> }
+// `line` has each team's unfinished jobs, in the order that they get their next slices.
+pub data JobIndexes { items: store.Index<Text>, line: store.Index<(Text, Moment)> }
 
 pub JobIndexes is store.Indexes<(Text, Text), Private<Job>> {
   fn add_keys(edit self, key: (Text, Text), stored: Private<Job>) {
-    @items.add_amount(key.0, stored.read_for_index(@items).submitted.size)
+    job = stored.read_for_index(@line)
+    @items.add_amount(key.0, job.submitted.size)
+    if not job.search.is_done() { @line.add((key.0, job.waiting_since)) }
   }
 }
 
@@ -51,6 +59,17 @@ pub fn State.is_member(self, team: Str, member: Str) -> Bool { @seats.has((team,
 
 pub fn State.teams_of(self, member: Str) -> List<Text> {
   @seats.all_with_key(it => it.member, member).keys().map(((team, _)) => copy team)
+}
+
+// Goes through the teams that have unfinished jobs, without visiting each job.
+pub fn State.next_waiting_team(self, after: Text?) -> Text? {
+  line = @jobs.all_by(it => it.line)
+  rest = if after is some(team) { line.after(team) } else { line }
+  (try rest.limit(1).keys().first()).0
+}
+
+pub fn State.longest_waiting(self, team: Str, count: Size) -> List<Text> {
+  @jobs.all_by(it => it.line).under(team).limit(count).keys().map(((_, id)) => copy id)
 }
 
 pub fn State.remove_team(edit self, team: Str) {
@@ -92,8 +111,21 @@ pub State is saved_state.Stored {
       and seats.all_changes(before.seats, ((team, _), _, _) => after.has_seats_if_there(team))
     tx.guard_rule("a team has members for just as long as it exists", has_members)
 
-    by_team = jobs.all_changes(before.jobs, ((team, _), _, _) => before.is_member(team, tx.user_id))
+    by_team = jobs.all_changes(before.jobs, ((team, _), old_job, job) => {
+      (old_job is not none and job is not none) or before.is_member(team, tx.user_id)
+    })
+
     tx.guard_rule("only its team submits or deletes a job", by_team)
+
+    goes_forward = jobs.all_changes(before.jobs, ((team, _), old_job, job) => {
+      reader = private_rows.read_as(team)
+      match (old_job?.read(reader), job?.read(reader)) {
+        (some(earlier), some(later)) => later.follows(earlier)
+        else => true
+      }
+    })
+
+    tx.guard_rule("a job only goes forward, on the case that was submitted", goes_forward)
 
     has_team = jobs.all_changes(before.jobs, ((team, _), _, job) => job is none or teams.has(team))
       and teams.all_changes(before.teams, (id, _, _) => teams.has(id) or jobs.count_under(id) == 0)
@@ -119,6 +151,13 @@ pub State is saved_state.Stored {
       message: "A team can have 1,000 members, and a member can be in 100 teams.",
     )
   }
+}
+
+fn Job.follows(self, earlier: Job) -> Bool {
+  @submitted == earlier.submitted
+    and @search.property == earlier.search.property
+    and @search.attempts > earlier.search.attempts
+    and not earlier.search.is_done()
 }
 
 fn State.has_seats_if_there(self, team: Str) -> Bool {

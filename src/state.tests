@@ -1,5 +1,6 @@
 // These tests break each rule in `State.rules` on purpose. The routes never do, so nothing else
 // would notice if a rule were weakened or removed.
+import ./catalog { Limit, Property }
 
 // Returns whether the rules let `user_id` make this edit, when Ann is alone in the red team, which
 // has one job.
@@ -51,8 +52,9 @@ test "teams and their members are limited" {
 
 fn new_job(team: Str, length: Size = 2) -> Private<Job> {
   submitted = List.filled(length, 7)
-  search = Search.start(:no_equal_neighbors, submitted) else panic("its neighbors are equal")
-  Private(team, Job { label: "", submitted, submitted_at: Moment.epoch(), search })
+  start = Search.start(:no_equal_neighbors, submitted) else panic("its neighbors are equal")
+  now = Moment.epoch()
+  Private(team, Job { label: "", submitted, submitted_at: now, search: start, waiting_since: now })
 }
 
 test "only its team submits or deletes a job" {
@@ -62,6 +64,22 @@ test "only its team submits or deletes a job" {
     expect not is_allowed(outsider, state => state.jobs.put(("red", "new"), new_job("red")))
     expect not is_allowed(outsider, state => state.jobs.remove(("red", "job")))
   }
+}
+
+// Returns whether a worker may save this step of the red team's job.
+fn may_save(property: Property, vector: List<Int>, attempts: Size) -> Bool {
+  start = Search.start(property, vector) else panic("the test's vector fails")
+  reached = if attempts == 0 { start } else { search.run_slice(start, attempts) }
+  job = new_job("red").read(private_rows.read_as("red")) else panic("it's the red team's")
+  changed = Job { ..job, submitted: vector, search: reached, waiting_since: job.waiting_since + 1s }
+  is_allowed("", state => state.jobs.put(("red", "job"), Private("red", changed)))
+}
+
+test "a job only goes forward, on the case that was submitted" {
+  expect may_save(:no_equal_neighbors, [7, 7], 1)
+  expect not may_save(:no_equal_neighbors, [7, 7], 0)
+  expect not may_save(:no_equal_neighbors, [8, 8], 1)
+  expect not may_save(:sum_under_bound(Limit { bound: 1 }), [7, 7], 1)
 }
 
 test "a job doesn't outlive its team" {

@@ -1,0 +1,126 @@
+// The shared workers, which run jobs a slice at a time and take teams in turn.
+//
+// The store says which jobs are unfinished, so a restart needs no recovery. Each team that has any
+// gets a feeder, which puts a few of them at a time in the queue. However many cases a team
+// submits, it has no more slices there than there are workers.
+import cores
+import error
+import runtime
+import settings
+import tasks
+import server/private_rows { Private }
+import server/rules
+import server/work_queue
+import ./access
+import ./search { Search, SliceSize }
+import ./state { database, Job }
+
+pub data Pool { workers: Size, slice_size: SliceSize }
+
+pub fn pool_from_settings() -> Pool {
+  Pool {
+    workers: settings.int("WORKERS", 1, 1_024) else 4,
+    slice_size: settings.int("SLICE_ATTEMPTS", 1, 1_000_000) else 200,
+  }
+}
+
+// Wake this after saving a new job.
+pub const check_for_work = tasks.Notify.new()
+
+// A save whose outcome was unknown can add a job with no wake, so the store is also polled.
+const poll_interval = 5s
+const retry_delay = 1s
+const queue_capacity = 100_000
+
+data Slice { team: Text, job_id: Text }
+
+locked port Slices = work_queue.Queue<Slice, ()>
+
+// The teams that have a feeder.
+type FedTeams { teams: Set<Text> = Set(), feeders_started: Int = 0 }
+
+shared port Fed = FedTeams { has, add, remove }
+
+fn FedTeams.has(self, team: Str) -> Bool { @teams.has(team) }
+fn FedTeams.remove(edit self, team: Str) { _ = @teams.swap_remove(team) }
+
+// Returns a tenant number for the team, by which the queue tells it from the others.
+fn FedTeams.add(edit self, team: Str) -> Int {
+  @teams.add(team)
+  @feeders_started += 1
+  @feeders_started
+}
+
+// Runs until it's canceled.
+pub fn run(pool: Pool) {
+  with Slices = work_queue.new(queue_capacity), Fed = FedTeams {} {
+    _ = tasks.all(
+      () => tasks.each_index(pool.workers, _ => {
+        work_queue.worker(Slices, slice => work_on(slice, pool.slice_size))
+      }),
+      () => tasks.workers(next_to_feed, ((team, tenant)) => feed(team, tenant, pool.workers)),
+    )
+  }
+}
+
+fn next_to_feed() -> tasks.Next<(Text, Int)> {
+  _ = check_for_work.wait_until(poll_interval, () => unfed_team() is not none)
+  if tasks.is_canceled() { return :done }
+  team = unfed_team() else return :not_yet
+  :ok((team, Fed.add(team)))
+}
+
+fn unfed_team() -> Text? {
+  state = database.state()
+  var team = try state.next_waiting_team(after: none)
+  while Fed.has(team) { team = try state.next_waiting_team(after: team) }
+  team
+}
+
+// However its feeding ends, the team has to leave Fed, or it would never get another feeder.
+fn feed(team: Str, tenant: Int, batch_size: Size) {
+  tasks.isolated(() => queue_slices(team, tenant, batch_size)) catch stop {
+    if not tasks.is_canceled() { Log.line("the feeder of team {team} was stopped: {stop}") }
+    _ = tasks.sleep(retry_delay)
+  }
+
+  Fed.remove(team)
+  check_for_work.wake_all()  // A job may have arrived since this last looked.
+}
+
+// Queues the team's jobs, `batch_size` slices at a time, until they're all done.
+fn queue_slices(team: Str, tenant: Int, batch_size: Size) {
+  runtime.set_tenant(tenant)
+  while not tasks.is_canceled() {
+    job_ids = database.state().longest_waiting(team, batch_size)
+    if job_ids.is_empty() { return }
+    _ = tasks.map(job_ids, job_id => take_turn(Slice { team, job_id }))
+  }
+}
+
+// A slice that fails leaves its job at the last saved step, to be tried again.
+fn take_turn(slice: Slice) {
+  work_queue.call(Slices, slice) catch e {
+    if tasks.is_canceled() { return }
+    Log.line("job {slice.job_id} will be tried again: {e}")
+    _ = tasks.sleep(retry_delay)
+  }
+}
+
+fn work_on(slice: Slice, size: SliceSize) {
+  key = (slice.team, slice.job_id)
+  viewer = access.as_worker(slice.team)
+  saved = database.state().jobs.read(key, stored => copy viewer.open(stored).search) else return
+  reached = cores.compute(() => search.run_slice(saved, size))
+    else fail error.unavailable("the slice was interrupted")
+
+  database.change(rules.no_caller(), (state, tx) => {
+    // The job may have been deleted meanwhile, or moved on by a save that seemed to fail.
+    stored = state.jobs.get(key) else return
+    job = viewer.open(stored)
+    if job.search.attempts != saved.attempts { return }
+
+    tx.allow_when_full()  // The row only gets smaller.
+    state.jobs.put(key, Private(slice.team, Job { ..job, search: reached, waiting_since: tx.now }))
+  })
+}

@@ -1,0 +1,161 @@
+import json
+import server/scenarios {
+  TestClient, becomes_true, kill, power_loss, send_sigterm, set_disk_fault, start, wait,
+}
+import ./catalog { Insertion, Limit, Property }
+import ./main
+import ./scenes { case_json, create_team, sign_up, submit_case, with_server }
+
+with scenarios
+
+const sum_under_100 = Property.sum_under_bound(Limit { bound: 100 })
+const long_sum: List<Int> = [60, -7, 60, 3, 900, -41]
+
+fn with_pool(workers: Int, slice_size: Int, scene: fn()) {
+  scenarios.run(main.main, settings: ["WORKERS={workers}", "SLICE_ATTEMPTS={slice_size}"], scene)
+}
+
+fn is_done(client: TestClient, job: Str) -> Bool { client.get(job).text_at("status") == "done" }
+
+// Every path ends at the same vector, so the counts are what show that the job took the same one.
+fn expect_uninterrupted_result(
+  client: TestClient,
+  job: Str,
+  property: Property,
+  vector: List<Int>,
+) {
+  whole = search.run_to_end(Search.start(property, vector) else panic("the test's vector fails"))
+  expect becomes_true(5m, () => is_done(client, job))
+  reply = client.get(job)
+  expect reply.json_at("result") == json.encode(whole.vector)
+  expect (reply.int_at("steps"), reply.int_at("attempts")) == (whole.steps, whole.attempts)
+}
+
+test "a case of each property is shrunk at once" {
+  with_server(() => {
+    ann = sign_up("ann")
+    team = create_team(ann, "Red")
+    cases: List<(Property, List<Int>, Text)> = [
+      (:sorted_after_insertion(Insertion { value: 4 }), [1, 5, 90, 70, 200], "[0,-1]"),
+      (sum_under_100, long_sum, "[100]"),
+      (sum_under_100, [100], "[100]"),
+      (:sum_under_bound(Limit { bound: 0 }), [], "[]"),
+      (:no_equal_neighbors, [4, 9, 9, 4], "[0,0]"),
+    ]
+
+    for (property, vector, smallest) in cases {
+      job = submit_case(ann, team, property, vector)
+      wait(500ms)
+      expect ann.get(job).json_at("result") == smallest
+    }
+  })
+}
+
+test "a job goes on from its saved step after each kind of restart, in slices of another size" {
+  with_pool(1, 1, () => {
+    ann = sign_up("ann")
+    job = submit_case(ann, create_team(ann, "Red"), sum_under_100, long_sum)
+    for restart in 0..3 {
+      set_disk_fault(:slow(100ms))
+      wait(1s)
+      saved = ann.get(job)
+      expect saved.int_at("attempts") > 0 and saved.json_at("result") == "null"
+
+      match restart {
+        0 => kill()
+        1 => power_loss()
+        else => send_sigterm()
+      }
+
+      start(["SLICE_ATTEMPTS={restart + 2}", "WORKERS={restart + 2}"])
+      expect ann.get(job).int_at("attempts") >= saved.int_at("attempts")
+    }
+
+    set_disk_fault(:ok)
+    expect_uninterrupted_result(ann, job, sum_under_100, long_sum)
+  })
+}
+
+// This runs many times, with a crash, a power loss or a bad disk at each write in turn.
+test "whatever fails, an accepted case is shrunk once, as an uninterrupted run would" {
+  set_time_limit(5m)
+  with_pool(2, 60, () => {
+    ann = sign_up("ann")
+    jobs = "{create_team(ann, "Red")}/jobs"
+    clients = List.filled_by(2, i => ann.with_header("idempotency-key", "case-{i}"))
+    body = case_json(sum_under_100, long_sum)
+    replies = simulate(() => {
+      sent = tasks.map(clients, client => client.post(jobs, body))
+      wait(1s)
+      sent
+    })
+
+    // A script that got no reply can't tell if its case was saved, so it sends it again.
+    for i, reply in replies {
+      id = clients[i].post(jobs, body).text_at("id")
+      if reply.end is :status(201) { expect reply.text_at("id") == id }
+      expect_uninterrupted_result(ann, "{jobs}/{id}", sum_under_100, long_sum)
+    }
+
+    expect ann.get(jobs).int_at("jobs.size") == 2
+  })
+}
+
+test "a job that's deleted during a slice stays deleted, and the team's others finish" {
+  with_pool(2, 20, () => {
+    ann = sign_up("ann")
+    team = create_team(ann, "Red")
+    (_, kept) = simulate(
+      only: [],
+      () => tasks.all(
+        () => ann.delete(submit_case(ann, team, sum_under_100, long_sum)),
+        () => submit_case(ann, team, sum_under_100, long_sum),
+      ),
+    )
+
+    expect_uninterrupted_result(ann, kept, sum_under_100, long_sum)
+    expect ann.get("{team}/jobs").int_at("jobs.size") == 1
+  })
+}
+
+fn total_attempts(client: TestClient, team: Str) -> Int {
+  page = client.get("{team}/jobs?limit=200")
+  List.filled_by(page.int_at("jobs.size"), i => page.int_at("jobs.{i}.attempts")).sum()
+}
+
+// A slow disk makes each slice take time, and each slice here is one attempt.
+test "a team with one job gets its turns while others flood the workers" {
+  set_time_limit(5m)
+
+  // One job can only use one worker at a time, so with enough workers a flood may get more turns.
+  (workers, flooders, max_ratio) = each((1, 1, 1), (1, 3, 1), (2, 1, 1), (2, 3, 2))
+  with_pool(workers, 1, () => {
+    (ann, bo) = (sign_up("ann"), sign_up("bo"))
+    set_disk_fault(:slow(100ms))
+    floods = List.filled_by(flooders, i => create_team(bo, "Flood {i}"))
+    for flood in floods {
+      _ = tasks.map_index(40, _ => submit_case(bo, flood, sum_under_100, long_sum))
+    }
+
+    job = submit_case(ann, create_team(ann, "Red"), sum_under_100, long_sum)
+    before = floods.map(flood => total_attempts(bo, flood))
+    wait(6s)
+    turns = ann.get(job).int_at("attempts")
+    for i, flood in floods {
+      flood_turns = total_attempts(bo, flood) - before[i]
+      expect turns >= 5 and 5 <= flood_turns <= max_ratio * turns + 3
+    }
+  })
+}
+
+test "a team's jobs take turns with each other" {
+  with_pool(1, 1, () => {
+    ann = sign_up("ann")
+    team = create_team(ann, "Red")
+    set_disk_fault(:slow(100ms))
+    jobs = tasks.map_index(3, _ => submit_case(ann, team, sum_under_100, long_sum))
+    wait(3s)
+    turns = jobs.map(job => ann.get(job).int_at("attempts")).sorted()
+    expect turns[0] >= 5 and turns[2] - turns[0] <= 2
+  })
+}
