@@ -11,15 +11,18 @@ import ./state { database, Job, Label, Vector }
 import ./workers
 
 pub fn add_routes(edit router: http.Router<Text>) {
-  // This has room for the longest vector of the longest numbers, even with one on each line.
-  router.with(http.Options { max_body: 4 << 20 }, group => {
-    group.write("POST /teams/:team/jobs", submit)
-  })
+  // These are the only routes that take a team's key. "_" stands for a member's session.
+  router.with(http.Options { caller_kinds: ["_", "team_key"] }, group => {
+    group.read("GET /teams/:team/jobs", list)
+    group.read("GET /teams/:team/jobs/:id", show)
+    group.read("GET /teams/:team/jobs/:id/vectors", show_vectors)
+    group.write("DELETE /teams/:team/jobs/:id", delete)
 
-  router.read("GET /teams/:team/jobs", list)
-  router.read("GET /teams/:team/jobs/:id", show)
-  router.read("GET /teams/:team/jobs/:id/vectors", show_vectors)
-  router.write("DELETE /teams/:team/jobs/:id", delete)
+    // This has room for the longest vector of the longest numbers, even with one on each line.
+    group.with(http.Options { max_body: 4 << 20 }, large => {
+      large.write("POST /teams/:team/jobs", submit)
+    })
+  })
 }
 
 type Status = shrinking | done
@@ -66,7 +69,7 @@ data Case is Json { property: Property, vector: Vector, label: Label = "" }
 fn submit(caller: SignedIn<Text>, request: Request, team: Str, case: Case) -> Response {
   start = Search.start(case.property, case.vector)  // Other writers needn't wait for this.
   response = database.write(request, caller, (state, tx) => {
-    _ = access.as_member(state, caller, team)
+    _ = access.as_member_or_key(state, tx.members, caller, team)
     search =
       start else fail error.new(422, "the property holds for that vector", code: "does_not_fail")
     job = Job {
@@ -94,8 +97,9 @@ data JobPage { jobs: List<JobView>, next: Text? }
 JobPage is Json { writes_null = true }
 
 fn list(caller: SignedIn<Text>, request: Request, team: Str, wanted: Wanted) -> JobPage {
+  accounts = database.members()
   database.read(request, state => {
-    viewer = access.as_member(state, caller, team)
+    viewer = access.as_member_or_key(state, accounts, caller, team)
     newest_first = state.jobs.all().under(team).reversed()
     page = newest_first.page(wanted.from, wanted.limit, ((_, id), stored) => {
       some(view(id, viewer.open(stored)))
@@ -106,8 +110,9 @@ fn list(caller: SignedIn<Text>, request: Request, team: Str, wanted: Wanted) -> 
 }
 
 fn show(caller: SignedIn<Text>, request: Request, team: Str, id: Str) -> JobView {
+  accounts = database.members()
   database.read(request, state => {
-    viewer = access.as_member(state, caller, team)
+    viewer = access.as_member_or_key(state, accounts, caller, team)
     error.found(state.jobs.read((team, id), stored => view(id, viewer.open(stored))))
   })
 }
@@ -115,8 +120,9 @@ fn show(caller: SignedIn<Text>, request: Request, team: Str, id: Str) -> JobView
 data Vectors is Json { submitted: List<Int>, smallest_so_far: List<Int> }
 
 fn show_vectors(caller: SignedIn<Text>, request: Request, team: Str, id: Str) -> Vectors {
+  accounts = database.members()
   database.read(request, state => {
-    viewer = access.as_member(state, caller, team)
+    viewer = access.as_member_or_key(state, accounts, caller, team)
     stored = error.found(state.jobs.get((team, id)))
     job = viewer.open(stored)
     Vectors { submitted: job.submitted, smallest_so_far: job.search.vector }
@@ -124,8 +130,8 @@ fn show_vectors(caller: SignedIn<Text>, request: Request, team: Str, id: Str) ->
 }
 
 fn delete(caller: SignedIn<Text>, request: Request, team: Str, id: Str) -> Response {
-  database.write(request, caller, (state, _) => {
-    _ = access.as_member(state, caller, team)
+  database.write(request, caller, (state, tx) => {
+    _ = access.as_member_or_key(state, tx.members, caller, team)
     if not state.jobs.has((team, id)) { fail error.not_found() }
     state.jobs.remove((team, id))
     http.empty(204)

@@ -12,18 +12,25 @@ import server/saved_state
 import ./access
 import ./accounts
 import ./catalog
+import ./ci_keys
 import ./jobs
 import ./state { database }
 import ./teams
 import ./workers
 
 // These are the only ways to look inside a team's rows.
-claim never uses private_rows.read_as except [access.as_member, access.as_worker, state.State.rules]
+claim never uses private_rows.read_as except [
+  access.as_member,
+  access.as_member_or_key,
+  access.as_worker,
+  state.State.rules,
+]
 
 fn add_routes(edit router: http.Router<Text>, pool: workers.Pool) {
   accounts.add_routes(edit router)
   catalog.add_routes(edit router)
   teams.add_routes(edit router)
+  ci_keys.add_routes(edit router)
   jobs.add_routes(edit router)
   router.background(() => workers.run(pool))
   router.health("/healthz", () => true)

@@ -2,7 +2,7 @@
 import server/access_test { Customer }
 import server/request_search
 import server/scenarios { anonymous, day, wait }
-import ./scenes { add_to_team, case_json, create_team, log_in, sign_up, with_server }
+import ./scenes { add_to_team, case_json, create_team, log_in, new_key, sign_up, with_server }
 
 with scenarios
 
@@ -13,16 +13,18 @@ fn set_up_customer(name: Str) -> Customer {
   team = create_team(founder, name)
   _ = add_to_team(founder, team, mate)
   spare_seat = add_to_team(founder, team, spare)
+  ((script, _), (spare_script, spare_key)) = (new_key(founder, team), new_key(founder, team))
   for property in catalog.examples {
     expect founder.post("{team}/jobs", case_json(property, [70, 70, 1], label: name)).status()
       == 201
   }
 
   Customer {
-    people: [founder, mate],
+    people: [founder, mate, script],
     leavers: [
       (session, session.new_request("POST", "/logout", "")),
       (spare, founder.new_request("DELETE", spare_seat, "")),
+      (spare_script, founder.new_request("DELETE", spare_key, "")),
     ],
   }
 }

@@ -33,3 +33,10 @@ pub fn case_json(property: Property, vector: List<Int>, label: Str = "") -> Text
 pub fn submit_case(client: TestClient, team: Str, property: Property, vector: List<Int>) -> Text {
   "{team}/jobs/{client.post("{team}/jobs", case_json(property, vector)).text_at("id")}"
 }
+
+// Returns a client that signs in with a new key of the team's, and that key's path.
+pub fn new_key(member: TestClient, team: Str) -> (TestClient, Text) {
+  made = member.post("{team}/keys", json.object().put("label", "{member.name} ci").finish())
+  script = as_user("{member.name}-ci").with_header("authorization", "Bearer {made.text_at("key")}")
+  (script, "{team}/keys/{made.text_at("id")}")
+}

@@ -1,5 +1,6 @@
 // The stored data, and the rules that it follows. Rows are kept in memory, and each change is
 // synced to a log on disk before its response is sent.
+import server/api_keys
 import server/private_rows { Private }
 import server/saved_state { Tx }
 import server/store
@@ -72,11 +73,12 @@ pub fn State.longest_waiting(self, team: Str, count: Size) -> List<Text> {
   @jobs.all_by(it => it.line).under(team).limit(count).keys().map(((_, id)) => copy id)
 }
 
-pub fn State.remove_team(edit self, team: Str) {
+pub fn State.remove_team(edit self, edit tx: Tx, team: Str) {
   State { teams: _, seats: _, jobs: _ } = self  // A new table won't compile until it's listed here.
   @teams.remove(team)
   _ = @seats.remove_range(:under(team))
   _ = @jobs.remove_range(:under(team))
+  api_keys.revoke_team_keys(edit tx, team)
 }
 
 // Takes a deleted account out of one of its teams, and returns false if it has none left. A team
@@ -84,7 +86,7 @@ pub fn State.remove_team(edit self, team: Str) {
 pub fn State.remove_from_a_team(edit self, edit tx: Tx, _member_id: Str) -> Bool {
   team = @teams_of(tx.user_id).first() else return false
   @seats.remove((team, tx.user_id))
-  if @seats.count_under(team) == 0 { @remove_team(team) }
+  if @seats.count_under(team) == 0 { @remove_team(edit tx, team) }
   true
 }
 
@@ -112,7 +114,9 @@ pub State is saved_state.Stored {
     tx.guard_rule("a team has members for just as long as it exists", has_members)
 
     by_team = jobs.all_changes(before.jobs, ((team, _), old_job, job) => {
-      (old_job is not none and job is not none) or before.is_member(team, tx.user_id)
+      (old_job is not none and job is not none)
+        or before.is_member(team, tx.user_id)
+        or is_by_key_of(team, tx)
     })
 
     tx.guard_rule("only its team submits or deletes a job", by_team)
@@ -151,6 +155,10 @@ pub State is saved_state.Stored {
       message: "A team can have 1,000 members, and a member can be in 100 teams.",
     )
   }
+}
+
+fn is_by_key_of(team: Str, tx: Tx) -> Bool {
+  api_keys.list(tx.members, :team(team)).any(key => tx.user_id == "key:{key.id}")
 }
 
 fn Job.follows(self, earlier: Job) -> Bool {

@@ -31,8 +31,9 @@ test "only a team's members change who is in it" {
   expect not is_allowed("bo", state => state.seats.put(("red", "bo"), Seat {}))
   expect is_allowed("bo", state => add_team(edit state, "blue", "bo"))
   expect not is_allowed("bo", state => add_team(edit state, "blue", "ann"))
-  expect is_allowed("ann", state => state.remove_team("red"))
-  expect not is_allowed("bo", state => state.remove_team("red"))
+  var tx = saved_state.fake_tx("", Moment.epoch())
+  expect is_allowed("ann", state => state.remove_team(edit tx, "red"))
+  expect not is_allowed("bo", state => state.remove_team(edit tx, "red"))
 }
 
 test "a team has members for just as long as it exists" {
@@ -60,7 +61,7 @@ fn new_job(team: Str, length: Size = 2) -> Private<Job> {
 test "only its team submits or deletes a job" {
   expect is_allowed("ann", state => state.jobs.put(("red", "new"), new_job("red")))
   expect is_allowed("ann", state => state.jobs.remove(("red", "job")))
-  for outsider in ["bo", ""] {
+  for outsider in ["bo", "key:unknown", ""] {
     expect not is_allowed(outsider, state => state.jobs.put(("red", "new"), new_job("red")))
     expect not is_allowed(outsider, state => state.jobs.remove(("red", "job")))
   }

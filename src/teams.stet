@@ -42,9 +42,9 @@ fn list(caller: SignedIn<Text>, request: Request) -> Teams {
 }
 
 fn delete(caller: SignedIn<Text>, request: Request, team: Str) -> Response {
-  database.write(request, caller, (state, _) => {
+  database.write(request, caller, (state, tx) => {
     _ = access.as_member(state, caller, team)
-    state.remove_team(team)
+    state.remove_team(edit tx, team)
     http.empty(204)
   })
 }

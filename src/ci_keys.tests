@@ -1,0 +1,62 @@
+import server/scenarios { becomes_true, count_writes_containing, day, kill, start, wait }
+import ./scenes { add_to_team, case_json, create_team, new_key, sign_up, submit_case, with_server }
+
+with scenarios
+
+test "a script submits a case and fetches its result with a key" {
+  with_server(() => {
+    ann = sign_up("ann")
+    team = create_team(ann, "Red")
+    (script, _) = new_key(ann, team)
+    kill()
+    start([])
+    job = submit_case(script, team, :no_equal_neighbors, [1, 5, 5])
+    expect becomes_true(1s, () => script.get(job).json_at("result") == "[0,0]")
+    expect ann.get(job).json_at("result") == "[0,0]"
+    expect script.delete(job).status() == 204
+  })
+}
+
+test "a key reaches its own team's jobs, and nothing else" {
+  with_server(() => {
+    ann = sign_up("ann")
+    (red, blue) = (create_team(ann, "Red"), create_team(ann, "Blue"))
+    (script, key) = new_key(ann, red)
+    job = submit_case(ann, blue, :no_equal_neighbors, [5, 5])
+    expect script.get(job).status() == 404 and script.delete(job).status() == 404
+    expect script.post("{blue}/jobs", case_json(:no_equal_neighbors, [5, 5])).status() == 404
+
+    expect script.post("{red}/keys", `{"label":"more"}`).status() == 401
+    expect script.get("{red}/members").status() == 401
+    expect script.delete(key).status() == 401 and script.delete(red).status() == 401
+  })
+}
+
+test "a key outlasts its maker's membership, but not revoking or the team" {
+  with_server(() => {
+    (ann, bo) = (sign_up("ann"), sign_up("bo"))
+    team = create_team(ann, "Red")
+    seat = add_to_team(ann, team, bo)
+    ((first, first_key), (second, _)) = (new_key(bo, team), new_key(bo, team))
+    expect ann.delete(seat).status() == 204
+    expect bo.post("{team}/keys", `{"label":"late"}`).status() == 404
+    expect first.get("{team}/jobs").status() == 200
+
+    expect ann.delete(first_key).status() == 204
+    expect first.get("{team}/jobs").status() == 401 and second.get("{team}/jobs").status() == 200
+    expect ann.delete(team).status() == 204
+    expect second.get("{team}/jobs").status() == 401
+  })
+}
+
+test "an old session needs the password to make a key, which is shown once and not saved" {
+  with_server(() => {
+    ann = sign_up("ann")
+    keys = "{create_team(ann, "Red")}/keys"
+    wait(day)
+    expect ann.post(keys, `{"label":"nightly"}`).status() == 403
+    secret = ann.post(keys, `{"label":"nightly","password":"ann password"}`).text_at("key")
+    expect ann.get(keys).text_at("keys.0.label") == "nightly" and not ann.get(keys).contains(secret)
+    expect count_writes_containing(secret) == 0 and count_writes_containing("nightly") > 0
+  })
+}
