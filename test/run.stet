@@ -1,13 +1,21 @@
-// Tries the built server, for what a simulation can't show: real sockets, files and sizes.
+// Tries the built server, for what a simulation can't show: real sockets and files, the largest
+// cases, and a flood that keeps real workers busy.
 import exec
 import json { Json }
 import settings
+import tasks
 import unix
 import web
 
-data Login is Json { name: Text, password: Text }
 data Joined is Json { token: Text }
 data Made is Json { id: Text }
+data Key is Json { key: Text }
+data Job is Json { id: Text, steps: Int, attempts: Int, result: List<Int>? }
+data Jobs is Json { jobs: List<Job> }
+data Vectors is Json { submitted: List<Int> }
+
+const longest = 100_000
+const flood_size = 97  // With the three largest cases, this fills a team's quota of items.
 
 // Starts the server, and waits until it says that it's ready.
 fn start() -> exec.Child {
@@ -18,21 +26,88 @@ fn start() -> exec.Child {
   server
 }
 
-fn main() {
-  url = settings.url("URL") else panic("URL isn't set")
-  var api = web.Client { site: web.site(url) }, server = start()
-  login = Login { name: "ann", password: "a long password" }
-  token = api.post_json<Joined>("/join", json.encode(login)).token
-  api.auth = web.bearer_from_secret(copy token, url)
+// A team's CI script.
+type Script { api: web.Client, team: Text }
 
-  // The account is really on the disk.
+fn new_team(name: Str) -> Script {
+  url = settings.url("URL") else panic("URL isn't set")
+  var api = web.Client { site: web.site(url) }
+  login = json.object().put("name", name).put("password", "a long password").finish()
+  api.auth = web.bearer_from_secret(api.post_json<Joined>("/join", login).token, url)
+  team = api.post_json<Made>("/teams", `{"name":"A team"}`).id
+  key = api.post_json<Key>("/teams/{team}/keys", `{"label":"ci"}`).key
+  api.auth = web.bearer_from_secret(key, url)
+  Script { api, team }
+}
+
+fn case_json(property: Str, vector: List<Int>) -> Text {
+  "\{\"property\":{property},\"vector\":{json.encode(vector)}}"
+}
+
+fn Script.submit(self, case: Str) -> Text { @api.post_json<Made>("/teams/{@team}/jobs", case).id }
+
+fn Script.status_of_submitting(self, case: Str) -> u16? {
+  @api.send("/teams/{@team}/jobs", web.Request { method: "POST", body: :json(case) }).status()
+}
+
+fn Script.finished(self, id: Str) -> Job {
+  for _ in 0..6_000 {
+    job = @api.get_json<Job>("/teams/{@team}/jobs/{id}")
+    if job.result is not none { return job }
+    _ = tasks.sleep(10ms)
+  }
+
+  panic("a job didn't finish")
+}
+
+fn check(holds: Bool, what: Literal) {
+  if not holds { panic("it isn't true that {what}") }
+}
+
+fn main() {
+  var server = start()
+  (ann, bo) = (new_team("ann"), new_team("bo"))
+
+  // The longest vectors, of the longest numbers.
+  rising = List.filled_by(longest, i => Int.min_value() + i - (if i == 77_777 { 2 } else { 0 }))
+  unsorted = bo.submit(case_json(`{"name":"sorted_after_insertion","value":0}`, rising))
+  check(bo.finished(unsorted).result == some([0, -1]), "a long unsorted vector shrinks")
+  stored = bo.api.get_json<Vectors>("/teams/{bo.team}/jobs/{unsorted}/vectors")
+  check(stored.submitted == rising, "a long vector is kept")
+
+  paired = List.filled_by(longest, i => Int.max_value() - i + (if i == 50_000 { 1 } else { 0 }))
+  equal = bo.submit(case_json(`{"name":"no_equal_neighbors"}`, paired))
+  check(bo.finished(equal).result == some([0, 0]), "a long vector with equal neighbors shrinks")
+
+  huge = List.filled_by(longest, i => if i % 3 == 0 { Int.min_value() } else { Int.max_value() })
+  sum_case = case_json(`{"name":"sum_under_bound","bound":123456789012345678}`, huge)
+  whole = bo.finished(bo.submit(sum_case))
+  check(whole.result == some([123456789012345678]), "a long vector with a huge sum shrinks")
+
+  too_long = case_json(`{"name":"no_equal_neighbors"}`, List.filled(longest + 1, 0))
+  check(bo.status_of_submitting(too_long) == some(400), "a longer vector is refused")
+
+  // Ann gets her result during Bo's flood, and the server is killed as the last of it is accepted.
+  (flood, _) = tasks.all(
+    () => tasks.map_index(flood_size, max_tasks: 8, _ => bo.submit(sum_case)),
+    () => {
+      _ = tasks.sleep(200ms)
+      small = ann.submit(case_json(`{"name":"no_equal_neighbors"}`, [3, 8, 8]))
+      check(ann.finished(small).result == some([0, 0]), "a case is shrunk during a flood")
+    },
+  )
+
   _ = exec.stop(server, :kill, 0s)
   server = start()
-  _ = api.post_json<Made>("/teams", `{"name":"Red"}`)
+  for id in flood {
+    check(bo.finished(id) == Job { ..whole, id }, "a resumed job ends as an uninterrupted one does")
+  }
+
+  check(bo.status_of_submitting(sum_case) == some(409), "a team's quota is enforced")
+  listed = bo.api.get_json<Jobs>("/teams/{bo.team}/jobs?limit=200").jobs
+  check(listed.size == flood_size + 3, "every job is listed")
 
   // On Windows, :term is a kill.
   stopped = exec.stop(server, :term, 10s)
-  if stopped is not :exited(0) and Process.system() is not :windows {
-    panic("the server didn't stop cleanly")
-  }
+  check(stopped is :exited(0) or Process.system() is :windows, "the server stops cleanly")
 }
