@@ -1,5 +1,7 @@
 // A service that shrinks teams' failing vectors on shared workers. NOTES.md lists the rules that
 // must always hold, and README.md says what checks each of them.
+must only panic explicitly
+
 import cores
 import settings
 import system
