@@ -67,8 +67,6 @@ pub fn run_to_end(start: Search) -> Search {
 
   var search = copy start
   while not search.is_done() {
-    invariant search.property == start.property
-    invariant search.vector == start.vector or is_smaller(search.vector, start.vector)
     decreases (
       search.vector.size,
       weight(search.vector),

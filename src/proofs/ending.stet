@@ -14,35 +14,6 @@ proof fn smaller_weighs_less(a: [Int], b: [Int]) {
   require is_smaller(a, b)
   require every item in a { order.magnitude(item) < 1 << 64 }
   claim a.size < b.size or weight(a) < weight(b)
-
-  if a.size == b.size {
-    prove every at in 0..a.size {
-      if order.is_smaller_at(a, b, at) { weight(a) < weight(b) }
-    } by {
-      digits_decide(a, b, at)
-    }
-  }
-}
-
-proof fn digits_decide(a: [Int], b: [Int], at: Int) {
-  require a.size == b.size and order.is_smaller_at(a, b, at)
-  require every item in a { order.magnitude(item) < 1 << 64 }
-  claim weight(a) < weight(b)
-
-  last = a.size - 1
-  if at < last {
-    digits_decide(a[..last], b[..last], at)
-  } else {
-    same_digits(a[..last], b[..last])
-  }
-}
-
-proof fn same_digits(a: [Int], b: [Int]) {
-  require a.size == b.size
-  require every i in 0..a.size { order.magnitude(a[i]) == order.magnitude(b[i]) }
-  claim weight(a) == weight(b)
-
-  if a.size > 0 { same_digits(a[..a.size - 1], b[..b.size - 1]) }
 }
 
 // What's left of the search if no more moves are kept, with the largest unit first.

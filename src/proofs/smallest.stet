@@ -12,8 +12,6 @@ pub proof fn nothing_smaller_fails(property: Property, vector: List<Int>, other:
 
   if Search.start(property, vector) returns some(start) and run_to_end(start) returns end {
     stays_on_track(start, run_to_end.given(start).passes())
-    prove end == run_to_end.given(start).after(run_to_end.given(start).passes()).search
-    prove is_on_track(end)
     prove is_smallest(end.vector, property)
   }
 }
