@@ -4,7 +4,8 @@
 - **What exactly is "sorted after insertion"?** Here a `value` goes in before the first larger item,
   and the whole vector then has to be in order.
 - **May a result hold numbers that weren't submitted?** The spec's order allows it, and teams want the
-  smallest vector, so it may: `[60, 60]` with a bound of 100 becomes `[100]`.
+  smallest vector, so it may: `[60, 60]` with a bound of 100 becomes `[100]`. With today's
+  catalog, the smallest vector depends only on the property, and not on the case.
 - **Who may sign up?** The spec doesn't say, so anyone who can reach the service may, and may make
   teams. Each team gets its own turns, so run it where only your own people can reach it.
 
@@ -16,3 +17,23 @@
 4. A case that was accepted is never lost, and ends with the smallest vector that fails.
 5. Another team's flood of cases doesn't hold up mine.
 6. Only my team's members and its live keys can see, submit or delete its jobs.
+
+## Other rules
+- Items are 64-bit signed integers, and sums are exact.
+- A vector for which the property holds is refused with 422 `does_not_fail`, and no job is made.
+- A vector can have 100,000 items. A team can keep 10,000 jobs with 10,000,000 submitted items in
+  all, and gets 409 past that. Jobs stay until they're deleted.
+- A team's own jobs take turns too. One job uses one worker at a time, so a team with several jobs
+  can use more workers than a team with one.
+- A slice that can't be saved is tried again every second, from the last saved step.
+- All of a team's members have the same rights. Whoever knows your id can add you to a team, and you
+  can leave it. A team can have 1,000 members and 100 keys, and a member can be in 100 teams.
+- A team's last member can't leave it (409 `last_member`). If they delete their account, the team is
+  deleted with its jobs and keys.
+- A key belongs to its team, and works after the member who made it has left, until it's revoked.
+  It can only use the team's job routes.
+- Making a key or deleting an account needs `password` in the body, if the login is over ten minutes
+  old.
+- An outsider gets 404 for anything of a team's.
+- A member's sessions, or a team's keys together, can have 128 requests open at once, and get 429
+  past that.

@@ -1,3 +1,82 @@
 # Fair Shrinking Job Service
 
-An HTTP service that shrinks teams' failing integer vectors on shared workers. See SPEC.md.
+An HTTP service that finds the smallest integer vector that still fails a property. Teams submit
+failing cases, and shared workers shrink them in slices, taking teams in turn. Each slice is saved,
+so a job goes on after a restart and ends exactly as an uninterrupted run would.
+
+## Run it
+
+    stet build
+    tmp/main
+
+| Setting | Default | |
+|-|-|-|
+| `HOST`, `PORT` | 127.0.0.1, 8080 | Where it listens |
+| `DATA` | data | The folder for its data |
+| `WORKERS` | 4 | How many slices run at once |
+| `SLICE_ATTEMPTS` | 200 | How many smaller vectors a job tries before it saves its step |
+
+Sign up, and make a team and a key for its CI:
+
+    api=127.0.0.1:8080
+    field() { python3 -c "import json, sys; print(json.load(sys.stdin)['$1'])"; }
+    token=$(curl -s $api/join --json '{"name": "ann", "password": "a long password"}' | field token)
+    team=$(curl -s $api/teams --oauth2-bearer $token --json '{"name": "Checkout"}' | field id)
+    key=$(curl -s $api/teams/$team/keys --oauth2-bearer $token --json '{"label": "ci"}' | field key)
+
+A script then submits a case, and polls until `status` is `done`. Here the `result` is `[100]`.
+
+    case='{"property": {"name": "sum_under_bound", "bound": 100}, "vector": [60, -7, 60, 3]}'
+    job=$(curl -s $api/teams/$team/jobs --oauth2-bearer $key --json "$case" | field id)
+    sleep 1
+    curl -s $api/teams/$team/jobs/$job --oauth2-bearer $key
+
+## The API
+
+| Property | It holds when |
+|-|-|
+| `{"name": "sorted_after_insertion", "value": 4}` | The vector is in order once `value` is put before the first larger item |
+| `{"name": "sum_under_bound", "bound": 100}` | The items add up to less than `bound` |
+| `{"name": "no_equal_neighbors"}` | No item equals the next one |
+
+| Route | Who | What |
+|-|-|-|
+| `GET /properties`, `GET /healthz` | Anyone | The catalog, and a health check |
+| `POST /join`, `POST /login` | Anyone | Take `name` and `password`, and give a `token` |
+| `GET /me`, `DELETE /me`, `POST /logout` | Signed in | Your `id` and `name`, deleting your account, and logging out |
+| `POST /teams`, `GET /teams` | Signed in | Makes a team from a `name`, and lists yours |
+| `DELETE /teams/:team` | Member | Deletes the team, with its jobs and keys |
+| `GET /teams/:team/members` | Member | Lists its members |
+| `PUT`, `DELETE /teams/:team/members/:id` | Member | Add and remove someone, by the `id` that they get from `/me` |
+| `POST`, `GET /teams/:team/keys` | Member | Make a key from a `label`, and list them. A key is shown only once |
+| `DELETE /teams/:team/keys/:id` | Member | Revokes a key |
+| `POST /teams/:team/jobs` | Member or key | Takes `property`, `vector` and an optional `label`, and gives the job |
+| `GET /teams/:team/jobs` | Member or key | The newest first. Takes `limit`, and a page's `next` as `from` |
+| `GET`, `DELETE /teams/:team/jobs/:id` | Member or key | Show and delete a job, finished or not |
+| `GET /teams/:team/jobs/:id/vectors` | Member or key | The vector as `submitted`, and the `smallest_so_far` |
+
+A job's `status` is `shrinking` or `done`, and its `result` is null until it's done. `attempts` counts
+the moves that were tried, and `steps` those that shrank the vector. A write that repeats an
+`idempotency-key` header is done only once. NOTES.md has the limits and the smaller rules.
+
+## What's proved
+
+These are about the search in src/search.stet, for every vector and every property in the catalog.
+They leave out running out of memory, and a count of attempts past 2^56.
+
+- A search starts just when the vector fails its property, and its vector fails it at every step.
+  A job's `result` is its finished search's vector.
+- Each step makes the vector smaller, and nothing else changes it. So one that can't shrink comes
+  back unchanged.
+- Every search ends, and no vector smaller than its result fails the property.
+- Resuming after a slice of any size, from any step, ends with the same vector and counts as the
+  uninterrupted run. Saving that step, loading it and writing it as JSON are only tested.
+
+## What's tested, or checked as it runs
+
+- **Tested:** that accepted cases are finished, with the uninterrupted run's vector and counts, through
+  crashes, power losses and a bad disk; that teams get turns during a flood; that no route shows or
+  changes another team's data; and that revoked keys and removed members lose access. test/run.stet
+  sends the built server the longest vectors and a flood, and kills it.
+- **Checked on every change:** only a team's members and keys add or delete its jobs, only its members
+  change who is in it, a saved job only goes forward on the case that was submitted, and the quotas.
