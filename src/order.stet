@@ -16,3 +16,19 @@ pub spec fn is_smaller_at(a: [Int], b: [Int], at: Int) -> Bool {
 pub spec fn magnitude(n: Int) -> Int {
   if n < 0 { -n } else { n }
 }
+
+// `is_smaller`, for code that has to test it as it runs.
+pub fn comes_before(a: [Int], b: [Int]) -> Bool {
+  claim result == is_smaller(a, b)
+
+  if a.size != b.size { return a.size < b.size }
+  for at in 0..a.size {
+    invariant every i in 0..at { magnitude(a[i]) == magnitude(b[i]) }
+
+    (left, right) = (i128(a[at]).abs(), i128(b[at]).abs())
+    prove is_smaller_at(a, b, at) == (left < right)
+    if left != right { return left < right }
+  }
+
+  false
+}

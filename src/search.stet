@@ -33,6 +33,30 @@ pub fn Search.start(property: Property, take vector: List<Int>) -> Search? {
 
 pub fn Search.is_done(self) -> Bool { @next_move is none }
 
+// Whether this is the step that `start` gives for that vector.
+pub fn Search.is_start_of(self, vector: [Int]) -> Bool {
+  @vector == vector
+    and @attempts == 0
+    and @steps == 0
+    and @next_move == some(moves.first_move(@vector.size))
+    and not @has_shrunk_in_round
+}
+
+// Whether more attempts could have led here from `earlier`, as far as can be told without making
+// them again.
+pub fn Search.could_follow(self, earlier: Search) -> Bool {
+  (attempts, steps) = (@attempts - earlier.attempts, @steps - earlier.steps)
+  not earlier.is_done()
+    and @property == earlier.property
+    and attempts > 0
+    and 0 <= steps <= attempts
+    and if steps == 0 {
+      @vector == earlier.vector
+    } else {
+      order.comes_before(@vector, earlier.vector)
+    }
+}
+
 // Tries the next move. One that's kept is tried again, since it often works twice.
 fn Search.attempt(edit self) {
   claim @property == old @property

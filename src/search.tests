@@ -99,3 +99,18 @@ test "a search can be resumed from each of its steps" {
 
   expect saved == whole and run_slice(saved, 1) == whole
 }
+
+test "a search's start differs from each other step that has its vector" {
+  start = Search.start(:no_equal_neighbors, [7, 7]) else panic("the vector fails")
+  expect start.is_start_of([7, 7]) and not start.is_start_of([-7, -7])
+
+  other = each(
+    Search { ..start, attempts: 1 },
+    Search { ..start, steps: 1 },
+    Search { ..start, next_move: none },
+    Search { ..start, next_move: :shift(0) },
+    Search { ..start, has_shrunk_in_round: true },
+  )
+
+  expect not other.is_start_of([7, 7])
+}

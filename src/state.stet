@@ -121,6 +121,14 @@ pub State is saved_state.Stored {
 
     tx.guard_rule("only its team submits or deletes a job", by_team)
 
+    starts_as_submitted = jobs.all_changes(before.jobs, ((team, _), old_job, job) => {
+      if old_job is not none { return true }
+      added = job?.read(private_rows.read_as(team)) else return true
+      added.search.is_start_of(added.submitted)
+    })
+
+    tx.guard_rule("a new job starts from the vector that was submitted", starts_as_submitted)
+
     goes_forward = jobs.all_changes(before.jobs, ((team, _), old_job, job) => {
       reader = private_rows.read_as(team)
       match (old_job?.read(reader), job?.read(reader)) {
@@ -162,10 +170,7 @@ fn is_by_key_of(team: Str, tx: Tx) -> Bool {
 }
 
 fn Job.follows(self, earlier: Job) -> Bool {
-  @submitted == earlier.submitted
-    and @search.property == earlier.search.property
-    and @search.attempts > earlier.search.attempts
-    and not earlier.search.is_done()
+  @submitted == earlier.submitted and @search.could_follow(earlier.search)
 }
 
 fn State.has_seats_if_there(self, team: Str) -> Bool {

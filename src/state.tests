@@ -8,6 +8,10 @@ fn is_allowed(user_id: Str, make_edit: fn(edit State)) -> Bool {
   var before = State {}
   add_team(edit before, "red", "ann")
   before.jobs.insert(("red", "job"), new_job("red"))
+  is_allowed_from(before, user_id, make_edit)
+}
+
+fn is_allowed_from(before: State, user_id: Str, make_edit: fn(edit State)) -> Bool {
   var after = copy before, tx = saved_state.fake_tx(user_id, Moment.epoch())
   make_edit(edit after)
   saved_state.run_rules(before, after, edit tx)
@@ -53,9 +57,7 @@ test "teams and their members are limited" {
 
 fn new_job(team: Str, length: Size = 2) -> Private<Job> {
   submitted = List.filled(length, 7)
-  start = Search.start(:no_equal_neighbors, submitted) else panic("its neighbors are equal")
-  now = Moment.epoch()
-  Private(team, Job { label: "", submitted, submitted_at: now, search: start, waiting_since: now })
+  Private(team, job_at(step_of(submitted, 0), submitted))
 }
 
 test "only its team submits or deletes a job" {
@@ -67,20 +69,74 @@ test "only its team submits or deletes a job" {
   }
 }
 
-// Returns whether a worker may save this step of the red team's job.
-fn may_save(property: Property, vector: List<Int>, attempts: Size) -> Bool {
+// The search for a vector with equal neighbors, after that many attempts or at its end.
+fn step_of(vector: List<Int>, attempts: Size, property: Property = :no_equal_neighbors) -> Search {
   start = Search.start(property, vector) else panic("the test's vector fails")
-  reached = if attempts == 0 { start } else { search.run_slice(start, attempts) }
-  job = new_job("red").read(private_rows.read_as("red")) else panic("it's the red team's")
-  changed = Job { ..job, submitted: vector, search: reached, waiting_since: job.waiting_since + 1s }
-  is_allowed("", state => state.jobs.put(("red", "job"), Private("red", changed)))
+  if attempts == 0 { start } else { search.run_slice(start, attempts) }
+}
+
+fn job_at(step: Search, submitted: List<Int>) -> Job {
+  now = Moment.epoch()
+  Job { label: "", submitted, submitted_at: now, search: step, waiting_since: now }
+}
+
+test "a new job starts from the vector that was submitted" {
+  (step, is_fair) = each(
+    (step_of([7, 7], 0), true),
+    (step_of([6, 6], 0), false),
+    (step_of([7, 7], 1), false),
+    (step_of([7, 7], 1_000), false),
+  )
+
+  job = Private("red", job_at(step, [7, 7]))
+  expect is_allowed("ann", state => state.jobs.put(("red", "new"), job)) == is_fair
+}
+
+// Returns whether a worker may save `later` over `earlier`, in a job that was submitted as [7, 7].
+fn may_save(earlier: Search, later: Search, submitted: List<Int> = [7, 7]) -> Bool {
+  var before = State {}
+  add_team(edit before, "red", "ann")
+  before.jobs.insert(("red", "job"), Private("red", job_at(earlier, [7, 7])))
+  changed = Job { ..job_at(later, submitted), waiting_since: Moment.epoch() + 1s }
+  is_allowed_from(before, "", state => state.jobs.put(("red", "job"), Private("red", changed)))
 }
 
 test "a job only goes forward, on the case that was submitted" {
-  expect may_save(:no_equal_neighbors, [7, 7], 1)
-  expect not may_save(:no_equal_neighbors, [7, 7], 0)
-  expect not may_save(:no_equal_neighbors, [8, 8], 1)
-  expect not may_save(:sum_under_bound(Limit { bound: 1 }), [7, 7], 1)
+  start = step_of([7, 7], 0)
+  expect may_save(start, step_of([7, 7], each(1, 10, 1_000)))
+  expect not may_save(start, start)
+  expect not may_save(step_of([7, 7], 2), step_of([7, 7], 1))
+  expect not may_save(start, step_of([8, 8], 1), submitted: [8, 8])
+  expect not may_save(start, step_of([7, 7], 1), submitted: [8, 8])
+  expect not may_save(start, step_of([7, 7], 1, :sum_under_bound(Limit { bound: 1 })))
+}
+
+// The next three borrow steps from other vectors' searches, each of which is wrong in just one way.
+test "a saved vector changes only by a step, and then gets smaller" {
+  start = step_of([7, 7], 0)
+  (larger, as_large) = (step_of([9, 9, 9, 9], 3), step_of([-7, -7, 1, 2], 5))
+  expect larger.steps == 1 and larger.vector == [9, 9] and not may_save(start, larger)
+  expect as_large.steps == 1 and as_large.vector == [-7, -7] and not may_save(start, as_large)
+
+  (smaller, unchanged) = (step_of([6, 6], 1), step_of([7, 7, 7, 7], 3))
+  expect smaller.steps == 0 and not may_save(start, smaller)
+  expect unchanged.steps == 1 and unchanged.vector == [7, 7] and not may_save(start, unchanged)
+}
+
+test "a saved job's steps don't go down, or up by more than its attempts" {
+  (one_step, no_steps) = (step_of([7, 7, 7, 7], 3), step_of([6, 6], 4))
+  expect one_step.steps == 1 and no_steps.steps == 0 and not may_save(one_step, no_steps)
+
+  two_steps = step_of(List.filled(8, 6), 6)
+  expect two_steps.steps == 2 and two_steps.vector == [6, 6]
+  expect may_save(step_of([7, 7], 4), two_steps) and not may_save(step_of([7, 7], 5), two_steps)
+}
+
+test "a finished job stays as it is" {
+  (finished, later) = (step_of([7, 7], 1_000), step_of([0, 0, 1, 2], 1_000))
+  expect finished.is_done() and later.attempts > finished.attempts
+  expect later.steps == finished.steps and later.vector == finished.vector
+  expect not may_save(finished, later) and not may_save(finished, finished)
 }
 
 test "a job doesn't outlive its team" {
