@@ -3,7 +3,7 @@
 //
 // A Search holds all that decides what happens next, and nothing here uses a clock or a random
 // number. That's what lets a saved one go on exactly as it would have.
-part proofs/ending, proofs/resuming, proofs/smallest
+part proofs/ending, proofs/resuming, proofs/saving, proofs/smallest
 
 import server/store
 import ./catalog { Property, breaks }
@@ -26,6 +26,7 @@ pub Search is store.Row
 pub fn Search.start(property: Property, take vector: List<Int>) -> Search? {
   claim (result is not none) == breaks(old vector, property)
   claim if result is some(search) { search.property == property and search.vector == old vector }
+  claim if result is some(search) { search.is_start_of(old vector) }
 
   if property.holds_for(vector) { return none }
   Search { property, next_move: moves.first_move(vector.size), vector }
@@ -114,12 +115,42 @@ pub fn run_to_end(start: Search) -> Search {
 
 pub type SliceSize = Size where it >= 1
 
+// `attempt`, in a form that claims can call. To a proof, it's none if that doesn't return.
+fn attempted(search: Search) -> Search? {
+  var next = copy search
+  next.attempt()
+  next
+}
+
+// Where the uninterrupted run from `start` is after that many attempts, or none if it ends sooner.
+spec fn step_after(start: Search, attempts: Int) -> Search? {
+  if attempts <= 0 { return start }
+  last = try step_after(start, attempts - 1)
+  if last.is_done() { none } else { attempted(last) }
+}
+
+// Whether the uninterrupted run from `earlier` goes through `later`.
+spec fn leads_to(earlier: Search, later: Search) -> Bool {
+  later.attempts >= earlier.attempts
+    and step_after(earlier, later.attempts - earlier.attempts) == some(later)
+}
+
+// Whether this is a step of the uninterrupted run that starts from that vector.
+pub spec fn Search.comes_from(self, vector: List<Int>) -> Bool {
+  opaque
+
+  any start: Search { start.is_start_of(vector) and leads_to(start, self) }
+}
+
 // Makes up to `size` more attempts, and returns the step to save.
 pub fn run_slice(start: Search, size: SliceSize) -> Search {
   // Resuming from there ends exactly as going on without a pause would have.
   claim if run_to_end(start) returns whole and run_to_end(result) returns resumed {
     resumed == whole
   }
+
+  claim leads_to(start, result)
+  claim if not start.is_done() { result.could_follow(start) }
 
   // A slice does all the work that it's allowed, and no more.
   claim start.attempts <= result.attempts <= start.attempts + size
@@ -129,6 +160,7 @@ pub fn run_slice(start: Search, size: SliceSize) -> Search {
   for made in 0..size {
     invariant search == run_to_end.given(start).after(made).search
     invariant search.attempts == start.attempts + made
+    invariant step_after(start, made) == some(search)
 
     if search.is_done() { break }
     search.attempt()
@@ -136,4 +168,29 @@ pub fn run_slice(start: Search, size: SliceSize) -> Search {
 
   proof resuming_follows_the_run(start, search.attempts - start.attempts, search)
   search
+}
+
+// A slice's work. It's carried into the change that saves it, whose proof knows only these claims.
+pub type Progress { pub readonly saved: Search, pub readonly reached: Search }
+  claim @reached.could_follow(@saved)
+  claim every vector: List<Int> {
+    if @saved.comes_from(vector) { @reached.comes_from(vector) }
+  }
+
+// Runs a slice. Returns none if the search was already done.
+pub fn advance(saved: Search, size: SliceSize) -> Progress? {
+  claim (result is none) == saved.is_done()
+  claim if result is some(progress) {
+    progress.saved == saved and progress.reached == run_slice(saved, size)
+  }
+
+  if saved.is_done() { return none }
+  reached = run_slice(saved, size)
+  prove every vector: List<Int> {
+    if saved.comes_from(vector) { reached.comes_from(vector) }
+  } by {
+    stays_on_its_run(vector, saved, reached)
+  }
+
+  Progress { saved, reached }
 }

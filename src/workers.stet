@@ -10,10 +10,11 @@ import settings
 import tasks
 import server/private_rows { Private }
 import server/rules
+import server/saved_state { Tx }
 import server/work_queue
 import ./access
-import ./search { Search, SliceSize }
-import ./state { database, Job }
+import ./search { Progress, Search, SliceSize }
+import ./state { database, Job, State }
 
 pub data Pool { workers: Size, slice_size: SliceSize }
 
@@ -111,16 +112,20 @@ fn work_on(slice: Slice, size: SliceSize) {
   key = (slice.team, slice.job_id)
   viewer = access.as_worker(slice.team)
   saved = database.state().jobs.read(key, stored => copy viewer.open(stored).search) else return
-  reached = cores.compute(() => search.run_slice(saved, size))
+  outcome = cores.compute(() => search.advance(saved, size))
     else fail error.unavailable("the slice was interrupted")
+  progress = outcome else return  // A save that seemed to fail may have finished the job.
+  database.change(rules.no_caller(), (state, tx) => save(edit state, edit tx, slice, progress))
+}
 
-  database.change(rules.no_caller(), (state, tx) => {
-    // The job may have been deleted meanwhile, or moved on by a save that seemed to fail.
-    stored = state.jobs.get(key) else return
-    job = viewer.open(stored)
-    if job.search.attempts != saved.attempts { return }
+fn save(edit state: State, edit tx: Tx, slice: Slice, progress: Progress) {
+  // The job may have been deleted meanwhile, or moved on by a save that seemed to fail.
+  key = (slice.team, slice.job_id)
+  stored = state.jobs.get(key) else return
+  job = access.as_worker(slice.team).open(stored)
+  if job.search != progress.saved { return }
 
-    tx.allow_when_full()  // The row only gets smaller.
-    state.jobs.put(key, Private(slice.team, Job { ..job, search: reached, waiting_since: tx.now }))
-  })
+  tx.allow_when_full()  // The row only gets smaller.
+  moved_on = Job { ..job, search: progress.reached, waiting_since: tx.now }
+  state.jobs.put(key, Private(slice.team, moved_on))
 }

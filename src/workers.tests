@@ -159,3 +159,21 @@ test "a team's jobs take turns with each other" {
     expect turns[0] >= 5 and turns[2] - turns[0] <= 2
   })
 }
+
+test "a slice is saved only over the step that it began from" {
+  first = Search.start(sum_under_100, long_sum) else panic("the vector fails")
+  (short, long) = (search.advance(first, 1), search.advance(first, 9))
+  (some(saved), some(stale)) = (short, long) else panic("the search isn't done")
+  now = Moment.epoch()
+  job = Job { label: "", submitted: long_sum, submitted_at: now, search: first, waiting_since: now }
+  var state = State {}, tx = saved_state.fake_tx("", now)
+  state.jobs.insert(("red", "job"), Private("red", job))
+
+  for progress in [saved, stale] {
+    save(edit state, edit tx, Slice { team: "red", job_id: "job" }, progress)
+    expect state.jobs.get(("red", "job"))
+      == some(Private("red", Job { ..job, search: saved.reached }))
+  }
+
+  expect search.advance(search.run_to_end(first), 1) is none
+}
