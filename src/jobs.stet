@@ -6,7 +6,7 @@ import server/private_rows { Private }
 import server/verbs { Verbs }
 import ./access
 import ./catalog { Property }
-import ./search { Search }
+import ./search { Search, ends_as_its_run_does, run_to_end, start_is_on_its_run }
 import ./state { database, Job, Label, Vector }
 import ./workers
 
@@ -49,8 +49,21 @@ fn view(id: Str, job: Job) -> JobView {
   }
 
   claim (result.status is :done) == (result.result is not none)
+  claim (result.status is :done) == job.search.is_done()
+
+  // State.rules proves that every saved job comes from the vector that was submitted.
+  claim if job.search.comes_from(job.submitted)
+      and result.result is some(vector)
+      and Search.start(result.property, job.submitted) returns some(start)
+      and run_to_end(start) returns whole {
+    vector == whole.vector and result.steps == whole.steps and result.attempts == whole.attempts
+  }
 
   search = job.search
+  proof if search.comes_from(job.submitted) and search.is_done() {
+    ends_as_its_run_does(job.submitted, search)
+  }
+
   JobView {
     id,
     label: job.label,
@@ -66,17 +79,33 @@ fn view(id: Str, job: Job) -> JobView {
 
 data Case is Json { property: Property, vector: Vector, label: Label = "" }
 
+// A case that fails its property. It's carried into the change that saves it, whose proof knows
+// only this claim.
+type FailingCase { label: Label, vector: Vector, start: Search }
+  claim @start.is_start_of(@vector) and @start.comes_from(@vector)
+
+fn Case.if_failing(self) -> FailingCase? {
+  claim (result is not none) == catalog.breaks(@vector, @property)
+  claim if result is some(failing) {
+    failing.vector == @vector and failing.start.property == @property
+  }
+
+  start = try Search.start(@property, @vector)
+  proof start_is_on_its_run(start, @vector)
+  FailingCase { label: @label, vector: @vector, start }
+}
+
 fn submit(caller: SignedIn<Text>, request: Request, team: Str, case: Case) -> Response {
-  start = Search.start(case.property, case.vector)  // Other writers needn't wait for this.
+  checked = case.if_failing()  // Other writers needn't wait for this.
   response = database.write(request, caller, (state, tx) => {
     _ = access.as_member_or_key(state, tx.members, caller, team)
-    search =
-      start else fail error.new(422, "the property holds for that vector", code: "does_not_fail")
+    failing =
+      checked else fail error.new(422, "the property holds for that vector", code: "does_not_fail")
     job = Job {
-      label: case.label,
-      submitted: case.vector,
+      label: failing.label,
+      submitted: failing.vector,
       submitted_at: tx.now,
-      search,
+      search: failing.start,
       waiting_since: tx.now,
     }
 

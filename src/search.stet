@@ -115,11 +115,17 @@ pub fn run_to_end(start: Search) -> Search {
 
 pub type SliceSize = Size where it >= 1
 
-// `attempt`, in a form that claims can call. To a proof, it's none if that doesn't return.
-fn attempted(search: Search) -> Search? {
-  var next = copy search
-  next.attempt()
-  next
+// Whether this is a step of the uninterrupted run that starts from that vector.
+pub spec fn Search.comes_from(self, vector: List<Int>) -> Bool {
+  opaque
+
+  has_room(self) and any start: Search { start.is_start_of(vector) and leads_to(start, self) }
+}
+
+// Whether the uninterrupted run from `earlier` goes through `later`.
+spec fn leads_to(earlier: Search, later: Search) -> Bool {
+  later.attempts >= earlier.attempts
+    and step_after(earlier, later.attempts - earlier.attempts) == some(later)
 }
 
 // Where the uninterrupted run from `start` is after that many attempts, or none if it ends sooner.
@@ -129,17 +135,21 @@ spec fn step_after(start: Search, attempts: Int) -> Search? {
   if last.is_done() { none } else { attempted(last) }
 }
 
-// Whether the uninterrupted run from `earlier` goes through `later`.
-spec fn leads_to(earlier: Search, later: Search) -> Bool {
-  later.attempts >= earlier.attempts
-    and step_after(earlier, later.attempts - earlier.attempts) == some(later)
+// `attempt`, in a form that claims can call. A rule on the store can only use code that's proved to
+// return, so this gives none where a count or a list would overflow.
+fn attempted(search: Search) -> Search? {
+  claim never panics
+  claim terminates
+
+  if not has_room(search) or search.attempts == 1 << 56 { return none }
+  var next = copy search
+  next.attempt()
+  next
 }
 
-// Whether this is a step of the uninterrupted run that starts from that vector.
-pub spec fn Search.comes_from(self, vector: List<Int>) -> Bool {
-  opaque
-
-  any start: Search { start.is_start_of(vector) and leads_to(start, self) }
+// This is true of every step of a vector that fits in memory.
+fn has_room(search: Search) -> Bool {
+  search.steps <= search.attempts and search.vector.size < 1 << 48
 }
 
 // Makes up to `size` more attempts, and returns the step to save.
@@ -149,7 +159,8 @@ pub fn run_slice(start: Search, size: SliceSize) -> Search {
     resumed == whole
   }
 
-  claim leads_to(start, result)
+  // It stays on the uninterrupted run, and the rule on saved jobs accepts it.
+  claim if has_room(start) { has_room(result) and leads_to(start, result) }
   claim if not start.is_done() { result.could_follow(start) }
 
   // A slice does all the work that it's allowed, and no more.
@@ -160,7 +171,7 @@ pub fn run_slice(start: Search, size: SliceSize) -> Search {
   for made in 0..size {
     invariant search == run_to_end.given(start).after(made).search
     invariant search.attempts == start.attempts + made
-    invariant step_after(start, made) == some(search)
+    invariant if has_room(start) { has_room(search) and step_after(start, made) == some(search) }
 
     if search.is_done() { break }
     search.attempt()

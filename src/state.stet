@@ -127,7 +127,9 @@ pub State is saved_state.Stored {
       added.search.is_start_of(added.submitted)
     })
 
-    tx.guard_rule("a new job starts from the vector that was submitted", starts_as_submitted)
+    kept_start =
+      tx.keeps_rule("a new job starts from the vector that was submitted", starts_as_submitted)
+    proved require kept_start
 
     goes_forward = jobs.all_changes(before.jobs, ((team, _), old_job, job) => {
       reader = private_rows.read_as(team)
@@ -137,7 +139,14 @@ pub State is saved_state.Stored {
       }
     })
 
-    tx.guard_rule("a job only goes forward, on the case that was submitted", goes_forward)
+    kept_forward =
+      tx.keeps_rule("a job only goes forward, on the case that was submitted", goes_forward)
+    proved require kept_forward
+
+    // Testing this would mean running each slice again, so it's only proved.
+    if not tx.skips_proof {
+      proved require if before.has_jobs_on_their_runs() { after.has_jobs_on_their_runs() }
+    }
 
     has_team = jobs.all_changes(before.jobs, ((team, _), _, job) => job is none or teams.has(team))
       and teams.all_changes(before.teams, (id, _, _) => teams.has(id) or jobs.count_under(id) == 0)
@@ -176,3 +185,17 @@ fn Job.follows(self, earlier: Job) -> Bool {
 fn State.has_seats_if_there(self, team: Str) -> Bool {
   @teams.has(team) == (@seats.count_under(team) > 0)
 }
+
+// Whether every saved step is one that the uninterrupted run from its job's case goes through.
+spec fn State.has_jobs_on_their_runs(self) -> Bool {
+  every key: (Text, Text) {
+    if @jobs.row(key) is some(stored) { is_on_its_run(stored) }
+  }
+}
+
+spec fn is_on_its_run(stored: Private<Job>) -> Bool {
+  stored.read(private_rows.read_as(stored.owner)) is some(job)
+    and job.search.comes_from(job.submitted)
+}
+
+pub proof fn new_store_has_jobs_on_their_runs() { claim State {}.has_jobs_on_their_runs() }

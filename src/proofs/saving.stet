@@ -2,20 +2,20 @@
 part of search
 
 pub proof fn start_is_on_its_run(start: Search, vector: List<Int>) {
-  require start.is_start_of(vector)
+  require start.is_start_of(vector) and vector.size < 1 << 48
   claim start.comes_from(vector)
 
   prove leads_to(start, start)
 }
 
 proof fn stays_on_its_run(vector: List<Int>, saved: Search, reached: Search) {
-  require leads_to(saved, reached)
+  require if has_room(saved) { has_room(reached) and leads_to(saved, reached) }
   claim if saved.comes_from(vector) { reached.comes_from(vector) }
 
   prove every start: Search {
-    if leads_to(start, saved) { leads_to(start, reached) }
+    if has_room(saved) and leads_to(start, saved) { leads_to(start, reached) }
   } by {
-    if leads_to(start, saved) {
+    if has_room(saved) and leads_to(start, saved) {
       steps_add_up(start, saved.attempts - start.attempts, saved, reached.attempts - saved.attempts)
     }
   }
@@ -30,7 +30,7 @@ proof fn steps_add_up(start: Search, made: Int, saved: Search, more: Int) {
 
 // A finished search is exactly what the uninterrupted run gives, with the same counts.
 pub proof fn ends_as_its_run_does(vector: List<Int>, saved: Search) {
-  require saved.comes_from(vector) and saved.is_done()
+  require saved.comes_from(vector) and saved.is_done() and vector.size < 1 << 48
   claim if Search.start(saved.property, vector) returns some(start)
       and run_to_end(start) returns whole {
     saved == whole
@@ -63,7 +63,8 @@ proof fn keeps_property(start: Search, made: Int) {
 }
 
 proof fn steps_are_the_runs(start: Search, made: Int) {
-  require made >= 0 and run_to_end.given(start).reaches(made)
+  require made >= 0 and run_to_end.given(start).reaches(made) and has_room(start)
+  claim has_room(run_to_end.given(start).after(made).search)
   claim step_after(start, made) == some(run_to_end.given(start).after(made).search)
 
   if made > 0 { steps_are_the_runs(start, made - 1) }
