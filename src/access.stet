@@ -5,7 +5,8 @@ import server/api_keys
 import server/http { SignedIn }
 import server/members { Members }
 import server/private_rows { Private, Reader }
-import ./state { State }
+import server/saved_state { Tx }
+import ./state { State, is_by_key_of }
 
 // The right to work with one team's rows. It can't be saved, so each request gets its own.
 pub check Viewer { reader: Reader }
@@ -26,11 +27,31 @@ pub fn as_member_or_key(
   caller: SignedIn<Text>,
   team: Str,
 ) -> Viewer {
+  claim succeeds == match api_keys.team_of(accounts, caller) {
+    some(key_team) => key_team == team
+    none => state.seats.has((team, caller.id))
+  }
+
   claim if succeeds { result.reader.owner == team }
 
   key_team = api_keys.team_of(accounts, caller) else return as_member(state, caller, team)
   if key_team != team { fail error.not_found() }
   Viewer { reader: private_rows.read_as(team) }
+}
+
+// For a change that only a team's members may make. It asks about `tx.user_id`, as State.rules
+// does, since their proofs can't tell that that's the caller.
+pub fn permit_member(state: State, tx: Tx, team: Str) {
+  claim succeeds == state.seats.has((team, tx.user_id))
+
+  if not state.is_member(team, tx.user_id) { fail error.not_found() }
+}
+
+// For a change that a team's CI keys may make too. This and State.rules each have their own way to
+// find a key's team, and both have to agree.
+pub fn permit_member_or_key(state: State, tx: Tx, caller: SignedIn<Text>, team: Str) {
+  _ = as_member_or_key(state, tx.members, caller, team)
+  if not is_by_key_of(team, tx) { permit_member(state, tx, team) }
 }
 
 // Workers serve every team. package.stet keeps other modules from calling this.

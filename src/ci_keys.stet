@@ -28,8 +28,8 @@ fn create(caller: SignedIn<Text>, request: Request, team: Str, new: NewKey) -> R
     new.label,
     database,
     password_grace: 600s,
-    (state, _, key) => {
-      _ = access.as_member(state, caller, team)
+    (state, tx, key) => {
+      access.permit_member(state, tx, team)
       Created(key).respond()
     },
     rights: :team(team),
@@ -43,7 +43,7 @@ fn list(caller: SignedIn<Text>, team: Str) -> KeyList {
 
 fn revoke(caller: SignedIn<Text>, request: Request, team: Str, id: Str) -> Response {
   database.write(request, caller, (state, tx) => {
-    _ = access.as_member(state, caller, team)
+    access.permit_member(state, tx, team)
     api_keys.revoke(edit tx, :team(team), id)
     http.empty(204)
   })

@@ -98,7 +98,7 @@ fn Case.if_failing(self) -> FailingCase? {
 fn submit(caller: SignedIn<Text>, request: Request, team: Str, case: Case) -> Response {
   checked = case.if_failing()  // Other writers needn't wait for this.
   response = database.write(request, caller, (state, tx) => {
-    _ = access.as_member_or_key(state, tx.members, caller, team)
+    access.permit_member_or_key(state, tx, caller, team)
     failing =
       checked else fail error.new(422, "the property holds for that vector", code: "does_not_fail")
     job = Job {
@@ -160,7 +160,7 @@ fn show_vectors(caller: SignedIn<Text>, request: Request, team: Str, id: Str) ->
 
 fn delete(caller: SignedIn<Text>, request: Request, team: Str, id: Str) -> Response {
   database.write(request, caller, (state, tx) => {
-    _ = access.as_member_or_key(state, tx.members, caller, team)
+    access.permit_member_or_key(state, tx, caller, team)
     if not state.jobs.has((team, id)) { fail error.not_found() }
     state.jobs.remove((team, id))
     http.empty(204)

@@ -101,13 +101,15 @@ pub State is saved_state.Stored {
     // A row's owner decides who can read it.
     true_owners = teams.all_changes(before.teams, (id, _, row) => (row?.owner else id) == id)
       and jobs.all_changes(before.jobs, ((team, _), _, row) => (row?.owner else team) == team)
-    tx.guard_rule("a row belongs to the team in its key", true_owners)
+    kept_true_owners = tx.keeps_rule("a row belongs to the team in its key", true_owners)
+    proved require kept_true_owners
 
     by_members = seats.all_changes(before.seats, ((team, member), _, _) => {
       before.is_member(team, tx.user_id) or (member == tx.user_id and not before.teams.has(team))
     })
 
-    tx.guard_rule("only a team's members change who is in it", by_members)
+    kept_by_members = tx.keeps_rule("only a team's members change who is in it", by_members)
+    proved require kept_by_members
 
     has_members = teams.all_changes(before.teams, (id, _, _) => after.has_seats_if_there(id))
       and seats.all_changes(before.seats, ((team, _), _, _) => after.has_seats_if_there(team))
@@ -119,7 +121,8 @@ pub State is saved_state.Stored {
         or is_by_key_of(team, tx)
     })
 
-    tx.guard_rule("only its team submits or deletes a job", by_team)
+    kept_by_team = tx.keeps_rule("only its team submits or deletes a job", by_team)
+    proved require kept_by_team
 
     starts_as_submitted = jobs.all_changes(before.jobs, ((team, _), old_job, job) => {
       if old_job is not none { return true }
@@ -174,7 +177,7 @@ pub State is saved_state.Stored {
   }
 }
 
-fn is_by_key_of(team: Str, tx: Tx) -> Bool {
+pub fn is_by_key_of(team: Str, tx: Tx) -> Bool {
   api_keys.list(tx.members, :team(team)).any(key => tx.user_id == "key:{key.id}")
 }
 

@@ -43,7 +43,7 @@ fn list(caller: SignedIn<Text>, request: Request) -> Teams {
 
 fn delete(caller: SignedIn<Text>, request: Request, team: Str) -> Response {
   database.write(request, caller, (state, tx) => {
-    _ = access.as_member(state, caller, team)
+    access.permit_member(state, tx, team)
     state.remove_team(edit tx, team)
     http.empty(204)
   })
@@ -65,7 +65,7 @@ fn list_members(caller: SignedIn<Text>, request: Request, team: Str) -> Members 
 // This takes an id and not a name, so that a stranger can't put someone in a team by guessing.
 fn add_member(caller: SignedIn<Text>, request: Request, team: Str, id: Str) -> Response {
   database.write(request, caller, (state, tx) => {
-    _ = access.as_member(state, caller, team)
+    access.permit_member(state, tx, team)
     _ = error.found(tx.members.get(id))
     state.seats.put((team, id), Seat {})
     http.empty(204)
@@ -74,7 +74,7 @@ fn add_member(caller: SignedIn<Text>, request: Request, team: Str, id: Str) -> R
 
 fn remove_member(caller: SignedIn<Text>, request: Request, team: Str, id: Str) -> Response {
   database.write(request, caller, (state, tx) => {
-    _ = access.as_member(state, caller, team)
+    access.permit_member(state, tx, team)
     if not state.is_member(team, id) { fail error.not_found() }
     if state.seats.count_under(team) == 1 {
       fail error.conflict(
