@@ -51,7 +51,8 @@ pub fn permit_member(state: State, tx: Tx, team: Str) {
 // find a key's team, and both have to agree.
 pub fn permit_member_or_key(state: State, tx: Tx, caller: SignedIn<Text>, team: Str) {
   _ = as_member_or_key(state, tx.members, caller, team)
-  if not is_by_key_of(team, tx) { permit_member(state, tx, team) }
+  if is_by_key_of(team, tx) and state.teams.has(team) { return }
+  permit_member(state, tx, team)
 }
 
 // Workers serve every team. package.stet keeps other modules from calling this.

@@ -146,11 +146,6 @@ pub State is saved_state.Stored {
       tx.keeps_rule("a job only goes forward, on the case that was submitted", goes_forward)
     proved require kept_forward
 
-    // Testing this would mean running each slice again, so it's only proved.
-    if not tx.skips_proof {
-      proved require if before.has_jobs_on_their_runs() { after.has_jobs_on_their_runs() }
-    }
-
     has_team = jobs.all_changes(before.jobs, ((team, _), _, job) => job is none or teams.has(team))
       and teams.all_changes(before.teams, (id, _, _) => teams.has(id) or jobs.count_under(id) == 0)
     tx.guard_rule("a job doesn't outlive its team", has_team)
@@ -174,6 +169,15 @@ pub State is saved_state.Stored {
       }),
       message: "A team can have 1,000 members, and a member can be in 100 teams.",
     )
+
+    if not tx.skips_proof {
+      // Testing this would mean running each slice again, so it's only proved.
+      proved require if before.has_jobs_on_their_runs() { after.has_jobs_on_their_runs() }
+
+      // These two rules rest on rows that the change didn't touch.
+      proved require if before.has_no_orphans() { after.has_no_orphans() }
+      proved require if before.has_no_orphans() { has_members and has_team }
+    }
   }
 }
 
@@ -201,4 +205,13 @@ spec fn is_on_its_run(stored: Private<Job>) -> Bool {
     and job.search.comes_from(job.submitted)
 }
 
-pub proof fn new_store_has_jobs_on_their_runs() { claim State {}.has_jobs_on_their_runs() }
+// Whether every seat and every job belongs to a team that exists.
+spec fn State.has_no_orphans(self) -> Bool {
+  every key: (Text, Text) {
+    if @seats.row(key) is not none or @jobs.row(key) is not none { @teams.row(key.0) is not none }
+  }
+}
+
+pub proof fn new_store_is_valid() {
+  claim State {}.has_jobs_on_their_runs() and State {}.has_no_orphans()
+}
