@@ -1,13 +1,17 @@
 // The routes that submit cases and fetch their results.
+part proofs/privacy
+
 import error
 import json { Json }
+import server/api_keys
 import server/http { Created, Reply, Request, Response, SignedIn }
+import server/members { Members }
 import server/private_rows { Private }
 import server/verbs { Verbs }
 import ./access
 import ./catalog { Property }
 import ./search { Search, ends_as_its_run_does, run_to_end, start_is_on_its_run }
-import ./state { database, Job, Label, Vector }
+import ./state { database, Job, Label, State, Vector }
 import ./workers
 
 pub fn add_routes(edit router: http.Router<Text>) {
@@ -125,37 +129,71 @@ data Wanted is http.Query { from: Text = "", limit: PageSize = 50 }
 data JobPage { jobs: List<JobView>, next: Text? }
 JobPage is Json { writes_null = true }
 
+// Each read only passes its inputs to a function that proofs/privacy.stet covers, so put any new
+// logic there.
 fn list(caller: SignedIn<Text>, request: Request, team: Str, wanted: Wanted) -> JobPage {
   accounts = database.members()
-  database.read(request, state => {
-    viewer = access.as_member_or_key(state, accounts, caller, team)
-    newest_first = state.jobs.all().under(team).reversed()
-    page = newest_first.page(wanted.from, wanted.limit, ((_, id), stored) => {
-      some(view(id, viewer.open(stored)))
-    })
+  database.read(request, state => job_page(state, accounts, caller, team, wanted))
+}
 
-    JobPage { jobs: page.items, next: page.next }
+fn job_page(
+  state: State,
+  accounts: Members,
+  caller: SignedIn<Text>,
+  team: Str,
+  wanted: Wanted,
+) -> JobPage {
+  claim if succeeds {
+    every shown in result.jobs {
+      state.job(team, shown.id) is some(job) and shown == view(shown.id, job)
+    }
+  }
+
+  viewer = access.as_member_or_key(state, accounts, caller, team)
+  newest_first = state.jobs.all().under(team).reversed()
+  page = newest_first.page(wanted.from, wanted.limit, ((_, id), stored) => {
+    some(view(id, viewer.open(stored)))
   })
+
+  JobPage { jobs: page.items, next: page.next }
 }
 
 fn show(caller: SignedIn<Text>, request: Request, team: Str, id: Str) -> JobView {
   accounts = database.members()
-  database.read(request, state => {
-    viewer = access.as_member_or_key(state, accounts, caller, team)
-    error.found(state.jobs.read((team, id), stored => view(id, viewer.open(stored))))
-  })
+  database.read(request, state => one_job(state, accounts, caller, team, id))
+}
+
+fn one_job(state: State, accounts: Members, caller: SignedIn<Text>, team: Str, id: Str) -> JobView {
+  claim if succeeds { state.job(team, id) is some(job) and result == view(id, job) }
+
+  viewer = access.as_member_or_key(state, accounts, caller, team)
+  error.found(state.jobs.read((team, id), stored => view(id, viewer.open(stored))))
 }
 
 data Vectors is Json { submitted: List<Int>, smallest_so_far: List<Int> }
 
 fn show_vectors(caller: SignedIn<Text>, request: Request, team: Str, id: Str) -> Vectors {
   accounts = database.members()
-  database.read(request, state => {
-    viewer = access.as_member_or_key(state, accounts, caller, team)
-    stored = error.found(state.jobs.get((team, id)))
-    job = viewer.open(stored)
-    Vectors { submitted: job.submitted, smallest_so_far: job.search.vector }
-  })
+  database.read(request, state => vectors_of(state, accounts, caller, team, id))
+}
+
+fn vectors_of(
+  state: State,
+  accounts: Members,
+  caller: SignedIn<Text>,
+  team: Str,
+  id: Str,
+) -> Vectors {
+  claim if succeeds {
+    state.job(team, id) is some(job)
+      and result.submitted == job.submitted
+      and result.smallest_so_far == job.search.vector
+  }
+
+  viewer = access.as_member_or_key(state, accounts, caller, team)
+  stored = error.found(state.jobs.get((team, id)))
+  job = viewer.open(stored)
+  Vectors { submitted: job.submitted, smallest_so_far: job.search.vector }
 }
 
 fn delete(caller: SignedIn<Text>, request: Request, team: Str, id: Str) -> Response {

@@ -193,6 +193,11 @@ fn State.has_seats_if_there(self, team: Str) -> Bool {
   @teams.has(team) == (@seats.count_under(team) > 0)
 }
 
+// A team's job, for claims to read.
+pub spec fn State.job(self, team: Str, id: Str) -> Job? {
+  (try @jobs.row((team, id))).read(private_rows.read_as(team))
+}
+
 // Whether every saved step is one that the uninterrupted run from its job's case goes through.
 spec fn State.has_jobs_on_their_runs(self) -> Bool {
   every key: (Text, Text) {
