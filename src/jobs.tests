@@ -1,6 +1,6 @@
-import server/scenarios { power_loss, start, stored_rows }
+import server/scenarios { anonymous, power_loss, start, stored_rows }
 import server/two_worlds
-import ./scenes { case_json, create_team, sign_up, submit_case, with_server }
+import ./scenes { add_to_team, case_json, create_team, new_key, sign_up, submit_case, with_server }
 
 with scenarios
 
@@ -61,14 +61,58 @@ test "jobs are listed newest first, a page at a time, until they're deleted" {
   })
 }
 
-// Ann submits her case in only one of two worlds, and Bo then tries every route in both.
-test "another team can't tell that a case was submitted" {
-  two_worlds.run(with_server, worlds => {
+test "a job is hidden from outsiders and from other teams' keys, under either team's path" {
+  with_server(() => {
     (ann, bo) = (sign_up("ann"), sign_up("bo"))
-    team = create_team(ann, "Red")
-    _ = submit_case(bo, create_team(bo, "Blue"), :no_equal_neighbors, [1, 1])
-    _ = worlds.secretly(owner: ann, outsiders: [bo, scenarios.anonymous()], () => {
-      ann.post("{team}/jobs", case_json(:no_equal_neighbors, [7, 7]))
+    (red, blue) = (create_team(ann, "Red"), create_team(bo, "Blue"))
+    ((red_script, _), (blue_script, _)) = (new_key(ann, red), new_key(bo, blue))
+    job = submit_case(ann, red, :no_equal_neighbors, [31_337, 31_337])
+    for outsider in [bo, blue_script] {
+      expect outsider.get("{red}/jobs").status() == 404
+      for path in [job, job.replace(red, blue)] {
+        expect outsider.get(path).status() == 404 and outsider.delete(path).status() == 404
+        vectors = outsider.get("{path}/vectors")
+        expect vectors.status() == 404 and not vectors.contains("31337")
+      }
+    }
+
+    expect anonymous().get("{job}/vectors").status() == 401
+    for insider in [ann, red_script] {
+      expect insider.get("{job}/vectors").json_at("submitted") == "[31337,31337]"
+    }
+  })
+}
+
+test "another team's cursor gives the first page of your own" {
+  with_server(() => {
+    (ann, bo) = (sign_up("ann"), sign_up("bo"))
+    (red, blue) = (create_team(ann, "Red"), create_team(bo, "Blue"))
+    for i in 0..2 { _ = submit_case(ann, red, :no_equal_neighbors, [i, i]) }
+    own = submit_case(bo, blue, :no_equal_neighbors, [1, 1])
+    cursor = ann.get("{red}/jobs?limit=1").text_at("next")
+    page = bo.get("{blue}/jobs?from={cursor.percent_encode()}")
+    expect page.int_at("jobs.size") == 1 and own.ends_with(page.text_at("jobs.0.id"))
+  })
+}
+
+// Ann submits her case in only one of two worlds, and Bo and his key then try every route in both.
+test "another team can't tell that a case was submitted" {
+  set_time_limit(5m)
+  two_worlds.run(with_server, worlds => {
+    (ann, bo, cy) = (sign_up("ann"), sign_up("bo"), sign_up("cy"))
+    (red, blue) = (create_team(ann, "Red"), create_team(bo, "Blue"))
+    (script, _) = new_key(bo, blue)
+    seat = add_to_team(ann, red, cy)
+    _ = submit_case(bo, blue, :no_equal_neighbors, [1, 1])
+    _ = worlds.secretly(owner: ann, outsiders: [bo, script, anonymous()], () => {
+      ann.post("{red}/jobs", case_json(:no_equal_neighbors, [7, 7]))
     })
+
+    // A new job's id mustn't count other teams' jobs, and two_worlds can't make up the others.
+    _ = submit_case(script, blue, :no_equal_neighbors, [2, 2])
+    for outsider in [bo, script] {
+      _ = outsider.post("{red}/keys", `{"label":"spy"}`)
+      _ = outsider.delete(seat)
+    }
   })
 }

@@ -14,8 +14,11 @@ fn set_up_customer(name: Str) -> Customer {
   _ = add_to_team(founder, team, mate)
   spare_seat = add_to_team(founder, team, spare)
   ((script, _), (spare_script, spare_key)) = (new_key(founder, team), new_key(founder, team))
+
+  // A vector has no text, so a long number that's only this customer's stands for its name.
+  mark = 7_000_000_000_000_000 + name.bytes.sum(byte => Int(byte))
   for property in catalog.examples {
-    expect founder.post("{team}/jobs", case_json(property, [70, 70, 1], label: name)).status()
+    expect founder.post("{team}/jobs", case_json(property, [mark, mark, 1], label: name)).status()
       == 201
   }
 
