@@ -1,4 +1,5 @@
 import ./catalog { Insertion, Limit }
+import ./scenes { extreme_cases }
 
 const lowest = Int.min_value()
 const highest = Int.max_value()
@@ -113,4 +114,41 @@ test "a search's start differs from each other step that has its vector" {
   )
 
   expect not other.is_start_of([7, 7])
+}
+
+// A change to the moves or their order would send jobs that are under way down another path.
+test "the search takes the steps that it took when jobs were saved" {
+  expect extreme_cases.map(((property, vector)) => {
+    end = shrunk(property, vector)
+    (end.steps, end.attempts)
+  }) == [(128, 400), (3, 271), (2, 138), (63, 201), (1, 137), (4, 276)]
+}
+
+fn kind_of(move: Move?) -> Str {
+  match (move else return "done") {
+    :drop(_, _) => "drop"
+    :merge(_, _) => "merge"
+    :shift(_) => "shift"
+    :lower(_, _) => "lower"
+  }
+}
+
+test "the extreme cases go through each kind of step, for each property" {
+  var kinds = Set<(Int, Text, Bool)>()
+  for (property, vector) in extreme_cases {
+    number = match property {
+      :sorted_after_insertion(_) => 0
+      :sum_under_bound(_) => 1
+      :no_equal_neighbors => 2
+    }
+
+    var search = Search.start(property, vector) else panic("the test's vector fails")
+    while not search.is_done() {
+      search.attempt()
+      kinds.add((number, kind_of(search.next_move), search.has_shrunk_in_round))
+    }
+  }
+
+  // Each of the four moves comes before and after a round's first step, and then there's the end.
+  expect kinds.size == 3 * (4 * 2 + 1)
 }

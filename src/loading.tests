@@ -1,0 +1,63 @@
+// Tests that a saved step loads exactly as it was saved. Every case of a property ends at the same
+// vector, so a step that came back wrong could still give the right result.
+import system { FakeDisk, FakeEnv }
+import server/private_rows { Private }
+import server/rules
+import server/saved_state
+import server/store
+import ./scenes { extreme_cases }
+import ./search { Search }
+import ./state { Job }
+
+with Fs, Disk, FileInfo, FileControl = FakeDisk.new(), Env = FakeEnv {}
+
+// This has the server's rows without its rules, so that it can hold all of a job's steps at once.
+type Shelf { jobs: store.Table<Int, Private<Job>> = store.Table() }
+Shelf is store.Tables
+
+Shelf is saved_state.Stored {
+  fn rules(_before: Shelf, _after: Shelf, edit _tx: saved_state.Tx) {}
+}
+
+const shelf = saved_state.Database<Shelf>.new()
+
+fn expect_loaded_as_saved(steps: [Search], submitted: List<Int>) {
+  rows = steps.map(step => {
+    now = Moment.epoch()
+    Private("red", Job {
+      label: "",
+      submitted,
+      submitted_at: now,
+      search: step,
+      waiting_since: now,
+    })
+  })
+
+  with saved_state.Store = shelf.open_in("data") {
+    shelf.change(rules.no_caller(), (state, _) => {
+      state.jobs.clear()
+      for i, row in rows { state.jobs.insert(i, row) }
+    })
+
+    shelf.close()
+  }
+
+  // The first load reads the journal. Erasing folds that into a snapshot, which the second reads.
+  for _ in 0..2 {
+    with saved_state.Store = shelf.open_in("data") {
+      expect shelf.state().jobs.all().values() == rows
+      shelf.erase_removed_data()
+      shelf.close()
+    }
+  }
+}
+
+test "every step of each property's extreme cases loads as it was saved" {
+  (property, vector) = each(extreme_cases)
+  var steps: List<Search> = [Search.start(property, vector) else panic("the test's vector fails")]
+  while search.advance(steps[steps.size - 1], 1) is some(progress) { steps.push(progress.reached) }
+  expect_loaded_as_saved(steps, vector)
+}
+
+// These have any move, numbers and counts that the type allows.
+test "any step loads as it was saved" (step: Search) { expect_loaded_as_saved([step], step.vector) }
