@@ -4,7 +4,7 @@ import server/scenarios {
 }
 import ./catalog { Insertion, Limit, Property }
 import ./main
-import ./scenes { case_json, create_team, sign_up, submit_case, with_server }
+import ./scenes { case_json, create_team, extreme_cases, sign_up, submit_case, with_server }
 
 with scenarios
 
@@ -73,6 +73,48 @@ test "a job goes on from its saved step after each kind of restart, in slices of
 
     set_disk_fault(:ok)
     expect_uninterrupted_result(ann, job, sum_under_100, long_sum)
+  })
+}
+
+// Returns a job's counts and its smallest vector so far, as they were at one moment.
+fn shown_step(client: TestClient, job: Str) -> (Int, Int, Text) {
+  loop {
+    (shown, vectors) = (client.get(job), client.get("{job}/vectors"))
+    attempts = shown.int_at("attempts")
+    if client.get(job).int_at("attempts") == attempts {
+      return (attempts, shown.int_at("steps"), vectors.json_at("smallest_so_far"))
+    }
+  }
+}
+
+test "between restarts, a job of each property shows only steps of its uninterrupted run" {
+  set_time_limit(120s)
+  (property, vector) = each(extreme_cases)
+  first = Search.start(property, vector) else panic("the test's vector fails")
+  with_pool(1, 3, () => {
+    ann = sign_up("ann")
+    team = create_team(ann, "Red")
+    set_disk_fault(:slow(100ms))
+    job = submit_case(ann, team, property, vector)
+    var restarts = 0, last_seen = 0
+    while not is_done(ann, job) {
+      (attempts, steps, smallest) = shown_step(ann, job)
+      step = if attempts == 0 { first } else { search.run_slice(first, attempts) }
+      expect (attempts, steps, smallest) == (step.attempts, step.steps, json.encode(step.vector))
+      expect attempts >= last_seen
+      last_seen = attempts
+
+      if restarts % 2 == 0 { kill() } else { power_loss() }
+      restarts += 1
+      start(["SLICE_ATTEMPTS={restarts}"])
+      wait(300ms)
+    }
+
+    expect restarts >= 4
+    expect_uninterrupted_result(ann, job, property, vector)
+    vectors = ann.get("{job}/vectors")
+    expect vectors.json_at("smallest_so_far") == ann.get(job).json_at("result")
+    expect vectors.json_at("submitted") == json.encode(vector)
   })
 }
 
