@@ -16,11 +16,18 @@ data Vectors is Json { submitted: List<Int> }
 
 const longest = 100_000
 const flood_size = 97  // With the three largest cases, this fills a team's quota of items.
+const backlog_size = 1_000
 
 // Starts the server, and waits until it says that it's ready.
-fn start() -> exec.Child {
+fn start(variables: List<exec.EnvVar> = []) -> exec.Child {
   program = settings.program("PROGRAM") else panic("PROGRAM isn't set")
-  options = exec.Start { output: :pipe, error: :inherit, overrides: exec.any_environment() }
+  options = exec.Start {
+    output: :pipe,
+    error: :inherit,
+    settings: variables,
+    overrides: exec.any_environment(),
+  }
+
   :started(server) = exec.start(program, options) else panic("the server didn't start")
   if Exec.stream(server, :output)?.next() is none { panic("the server didn't start") }
   server
@@ -64,6 +71,47 @@ fn check(holds: Bool, what: Literal) {
   if not holds { panic("it isn't true that {what}") }
 }
 
+fn Script.newest_jobs(self) -> List<Job> {
+  @api.get_json<Jobs>("/teams/{@team}/jobs?limit=200").jobs
+}
+
+// Cy floods the server with one case, and Ann then submits the same one. Without turns between
+// teams, Cy's jobs would be as far along as hers when it's done. With them, they've hardly begun.
+// That compares work and not time, so it holds on a machine of any speed.
+fn check_turns(ann: Script) {
+  // With one worker and a save after each attempt, work arrives much faster than it's done.
+  var server = start([
+    exec.EnvVar { name: "WORKERS", value: "1" },
+    exec.EnvVar { name: "SLICE_ATTEMPTS", value: "1" },
+  ])
+
+  cy = new_team("cy")
+  case = case_json(`{"name":"no_equal_neighbors"}`, [3, 8, 8])
+  flood = tasks.map_index(backlog_size, max_tasks: 8, _ => cy.submit(case))
+  whole = ann.finished(ann.submit(case))
+  check(whole.result == some([0, 0]), "a case is shrunk behind a backlog")
+  waiting = cy.newest_jobs()
+  check(
+    waiting.size == 200 and waiting.all(job => job.attempts < whole.attempts / 2),
+    "a team's one job gets ahead of another team's flood",
+  )
+
+  // So this kill is sure to come while jobs are under way.
+  _ = exec.stop(server, :kill, 0s)
+  server = start()
+  for id in flood {
+    check(cy.finished(id) == Job { ..whole, id }, "a backlog outlasts a kill")
+  }
+
+  stop(server)
+}
+
+fn stop(server: exec.Child) {
+  // On Windows, :term is a kill.
+  stopped = exec.stop(server, :term, 10s)
+  check(stopped is :exited(0) or Process.system() is :windows, "the server stops cleanly")
+}
+
 fn main() {
   var server = start()
   (ann, bo) = (new_team("ann"), new_team("bo"))
@@ -87,7 +135,7 @@ fn main() {
   too_long = case_json(`{"name":"no_equal_neighbors"}`, List.filled(longest + 1, 0))
   check(bo.status_of_submitting(too_long) == some(400), "a longer vector is refused")
 
-  // Ann gets her result during Bo's flood, and the server is killed as the last of it is accepted.
+  // Ann is still served during Bo's flood, and the server is killed as the last of it is accepted.
   (flood, _) = tasks.all(
     () => tasks.map_index(flood_size, max_tasks: 8, _ => bo.submit(sum_case)),
     () => {
@@ -104,10 +152,8 @@ fn main() {
   }
 
   check(bo.status_of_submitting(sum_case) == some(409), "a team's quota is enforced")
-  listed = bo.api.get_json<Jobs>("/teams/{bo.team}/jobs?limit=200").jobs
-  check(listed.size == flood_size + 3, "every job is listed")
+  check(bo.newest_jobs().size == flood_size + 3, "every job is listed")
+  stop(server)
 
-  // On Windows, :term is a kill.
-  stopped = exec.stop(server, :term, 10s)
-  check(stopped is :exited(0) or Process.system() is :windows, "the server stops cleanly")
+  check_turns(ann)
 }
