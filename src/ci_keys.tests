@@ -1,4 +1,7 @@
-import server/scenarios { becomes_true, count_writes_containing, day, kill, start, wait }
+import tasks
+import server/scenarios {
+  becomes_true, count_writes_containing, day, kill, start, stored_rows, wait,
+}
 import ./scenes { add_to_team, case_json, create_team, new_key, sign_up, submit_case, with_server }
 
 with scenarios
@@ -46,6 +49,27 @@ test "a key outlasts its maker's membership, but not revoking or the team" {
     expect first.get("{team}/jobs").status() == 401 and second.get("{team}/jobs").status() == 200
     expect ann.delete(team).status() == 204
     expect second.get("{team}/jobs").status() == 401
+  })
+}
+
+test "a case that races its team's deletion is refused, or goes with the team" {
+  with_server(() => {
+    ann = sign_up("ann")
+    team = create_team(ann, "Red")
+    (script, _) = new_key(ann, team)
+    case = case_json(:no_equal_neighbors, [5, 5])
+    (submitted, deleted) = simulate(
+      only: [],
+      () => tasks.all(
+        () => script.post("{team}/jobs", case).status(),
+        () => ann.delete(team).status(),
+      ),
+    )
+
+    // The key ends with its team, so a case that comes second is turned away as a stranger's.
+    expect submitted is 201 | 401 and deleted == 204
+    wait(1s)
+    expect stored_rows("jobs").is_empty()
   })
 }
 
