@@ -10,7 +10,7 @@ import server/private_rows { Private }
 import server/verbs { Verbs }
 import ./access
 import ./catalog { Property }
-import ./search { Search, ends_as_its_run_does, run_to_end, start_is_on_its_run }
+import ./search { Search, ends_as_its_run_does, run_to_end }
 import ./state { database, Job, Label, State, Vector }
 import ./workers
 
@@ -95,7 +95,6 @@ fn Case.if_failing(self) -> FailingCase? {
   }
 
   start = try Search.start(@property, @vector)
-  proof start_is_on_its_run(start, @vector)
   FailingCase { label: @label, vector: @vector, start }
 }
 

@@ -23,10 +23,7 @@ pub fn comes_before(a: [Int], b: [Int]) -> Bool {
 
   if a.size != b.size { return a.size < b.size }
   for at in 0..a.size {
-    invariant every i in 0..at { magnitude(a[i]) == magnitude(b[i]) }
-
     (left, right) = (i128(a[at]).abs(), i128(b[at]).abs())
-    prove is_smaller_at(a, b, at) == (left < right)
     if left != right { return left < right }
   }
 

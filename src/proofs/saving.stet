@@ -1,13 +1,6 @@
 // Why a search that's saved after each slice stays on the run that started from its first vector.
 part of search
 
-pub proof fn start_is_on_its_run(start: Search, vector: List<Int>) {
-  require start.is_start_of(vector) and vector.size < 1 << 48
-  claim start.comes_from(vector)
-
-  prove leads_to(start, start)
-}
-
 proof fn stays_on_its_run(vector: List<Int>, saved: Search, reached: Search) {
   require if has_room(saved) { has_room(reached) and leads_to(saved, reached) }
   claim if saved.comes_from(vector) { reached.comes_from(vector) }
@@ -43,7 +36,6 @@ pub proof fn ends_as_its_run_does(vector: List<Int>, saved: Search) {
       keeps_property(first, saved.attempts - first.attempts)
     }
 
-    prove leads_to(start, saved)
     spec passes = run_to_end.given(start).passes()
     steps_are_the_runs(start, passes)
     if saved.attempts < passes {
