@@ -61,22 +61,51 @@ the moves that were tried, and `steps` those that shrank the vector. A write tha
 
 ## What's proved
 
-These are about the search in src/search.stet, for every vector and every property in the catalog.
-They leave out running out of memory, and a count of attempts past 2^56.
+The proofs leave out running out of memory, and a count of attempts past 2^56. They take the server
+library's word for what its tables do, who the caller is, and which keys are a team's live ones.
+
+**The search,** for every vector and every property in the catalog:
 
 - A search starts just when the vector fails its property, and its vector fails it at every step.
-  A job's `result` is its finished search's vector.
 - Each step makes the vector smaller, and nothing else changes it. So one that can't shrink comes
   back unchanged.
 - Every search ends, and no vector smaller than its result fails the property.
 - Resuming after a slice of any size, from any step, ends with the same vector and counts as the
-  uninterrupted run. Saving that step, loading it and writing it as JSON are only tested.
+  uninterrupted run.
+
+**Saved jobs,** for every route and worker, including those added later:
+
+- A new job starts from its submitted vector. From then on that vector and its property stay the
+  same, its smallest vector so far only gets smaller, and a finished job isn't edited.
+- Every saved step is one that the uninterrupted run from that job's submitted vector goes through.
+  This is proved from an empty store on, and nothing checks it of rows that an older build saved.
+- A job has a `result` just when its search is done. That result, with its `steps` and `attempts`,
+  is the uninterrupted run's. `smallest_so_far` is the saved step's vector.
+
+These stop at the rows in memory and at a reply's fields. Reading a request into a job, writing rows
+to disk, loading them and writing JSON are only tested. So is that the workers get to every job.
+
+**Keeping teams apart:**
+
+- The check on the job routes lets in just the team's members and its keys.
+- Only a team's members change who is in it, and only its members and keys add or delete its jobs,
+  by any route. A team always has a member, and no membership or job outlives it. How a change is
+  matched to one of the team's keys (`is_by_key_of`) is only tested.
+- Adding, changing or deleting a team's job makes no difference to an outsider's reply or refusal
+  when they ask for any job, any job's vectors, or that team's list. Any other team's list holds only
+  that team's jobs, but its order and paging are only tested. This trusts each handler to pass on
+  the real caller, and says nothing of timing or of other routes.
 
 ## What's tested, or checked as it runs
 
-- **Tested:** that accepted cases are finished, with the uninterrupted run's vector and counts, through
-  crashes, power losses and a bad disk; that teams get turns during a flood; that no route shows or
-  changes another team's data; and that revoked keys and removed members lose access. test/run.stet
-  sends the built server the longest vectors and a flood, and kills it.
-- **Checked on every change:** only a team's members and keys add or delete its jobs, only its members
-  change who is in it, a saved job only goes forward on the case that was submitted, and the quotas.
+- **Saving and loading.** Every step of extreme cases of each property, and generated steps, come
+  back exactly from a store's journal and its snapshot. Between restarts, a job shows only the
+  uninterrupted run's steps. Accepted cases are finished through crashes, power losses and a bad disk.
+- **Turns.** In simulation, a team with one job gets its share of slices during a flood. On the built
+  server, a job that's submitted behind 1,000 of another team's finishes before the newest 200 of
+  those are half done. test/run.stet also sends it the longest vectors, and kills it.
+- **Access.** No route shows or changes another team's data, or tells an outsider that a case was
+  submitted. Only members make, list and revoke keys, and revoked keys and removed members lose
+  access.
+- **Checked on every change:** the quotas, which aren't proved. The proved rules on saved data are
+  checked too, except that a step is on its job's own run, which would mean running each slice twice.
