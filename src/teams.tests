@@ -1,6 +1,6 @@
 import tasks
-import server/scenarios { anonymous, becomes_true, kill, start, stored_rows }
-import ./scenes { add_to_team, create_team, sign_up, with_server }
+import server/scenarios { anonymous, becomes_true, kill, set_disk_fault, start, stored_rows }
+import ./scenes { add_to_team, create_team, sign_up, submit_case, with_server }
 
 with scenarios
 
@@ -59,5 +59,24 @@ test "a deleted account leaves its teams, and those with nobody else are deleted
     expect ann.delete("/me").status() == 204
     expect becomes_true(1m, () => stored_rows("teams").size == 1 and stored_rows("seats").size == 1)
     expect bo.get("{team}/members").text_at("members.0.name") == "bo"
+  })
+}
+
+test "the last member can't leave, even just after the other deleted their account" {
+  with_server(() => {
+    (ann, bo) = (sign_up("ann"), sign_up("bo"))
+
+    // Bo's seats are removed one at a time, so these keep the one beside Ann's there for a while.
+    for i in 0..5 { _ = create_team(bo, "Older {i}") }
+    team = create_team(bo, "Shared")
+    seat = add_to_team(bo, team, ann)
+    job = submit_case(ann, team, :no_equal_neighbors, [5, 5])
+    set_disk_fault(:slow(100ms))
+
+    expect bo.delete("/me").status() == 204
+    expect ann.get("{team}/members").int_at("members.size") == 1
+    expect ann.delete(seat).status() == 409
+    expect becomes_true(1m, () => stored_rows("seats").size == 1)
+    expect ann.get(job).status() == 200
   })
 }
