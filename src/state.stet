@@ -1,6 +1,7 @@
 // The stored data, and the rules that it follows. Rows are kept in memory, and each change is
 // synced to a log on disk before its response is sent.
 import server/api_keys
+import server/members { Member, Members }
 import server/private_rows { Private }
 import server/saved_state { Tx }
 import server/store
@@ -62,6 +63,11 @@ pub fn State.teams_of(self, member: Str) -> List<Text> {
   @seats.all_with_key(it => it.member, member).keys().map(((team, _)) => copy team)
 }
 
+// A deleted account keeps its seats until a background task gets to them, and is left out here.
+pub fn State.members_of(self, team: Str, accounts: Members) -> List<Member> {
+  @seats.all().under(team).keys().filter_map(((_, id)) => accounts.get(id))
+}
+
 // Goes through the teams that have unfinished jobs, without visiting each job.
 pub fn State.next_waiting_team(self, after: Text?) -> Text? {
   line = @jobs.all_by(it => it.line)
@@ -114,6 +120,13 @@ pub State is saved_state.Stored {
     has_members = teams.all_changes(before.teams, (id, _, _) => after.has_seats_if_there(id))
       and seats.all_changes(before.seats, ((team, _), _, _) => after.has_seats_if_there(team))
     tx.guard_rule("a team has members for just as long as it exists", has_members)
+
+    not_abandoned = seats.all_changes(before.seats, ((team, member), _, seat) => {
+      has_left = seat is none and tx.members.get(member) is not none
+      not (has_left and teams.has(team) and after.members_of(team, tx.members).is_empty())
+    })
+
+    tx.guard_rule("nobody leaves a team to deleted accounts", not_abandoned)
 
     by_team = jobs.all_changes(before.jobs, ((team, _), old_job, job) => {
       (old_job is not none and job is not none)

@@ -45,6 +45,26 @@ test "a team has members for just as long as it exists" {
   expect not is_allowed("ann", state => state.teams.remove("red"))
 }
 
+test "nobody leaves a team to deleted accounts" {
+  var tx = saved_state.fake_tx("ann", Moment.epoch())
+  (leaver_exists, other_exists) = (each(true, false), each(true, false))
+  leaver = if leaver_exists { new_account(edit tx, "bo") } else { "deleted bo" }
+  other = if other_exists { new_account(edit tx, "cy") } else { "deleted cy" }
+
+  // Ann has no account here either, and only makes the change.
+  var before = State {}
+  add_team(edit before, "red", "ann")
+  for id in [leaver, other] { before.seats.insert(("red", id), Seat {}) }
+  var after = copy before
+  after.seats.remove(("red", leaver))
+  saved_state.run_rules(before, after, edit tx)
+  expect (tx.broken_rule is none) == (other_exists or not leaver_exists)
+}
+
+fn new_account(edit tx: Tx, name: Str) -> Text {
+  members.add_account(edit tx, name, members.no_password(), database).id
+}
+
 test "teams and their members are limited" {
   extra = each(0, 1)
   expect is_allowed("ann", state => for i in 1..100 + extra { add_team(edit state, "{i}", "ann") })

@@ -53,11 +53,8 @@ fn list_members(caller: SignedIn<Text>, request: Request, team: Str) -> Members 
   accounts = database.members()
   database.read(request, state => {
     _ = access.as_member(state, caller, team)
-
-    // A deleted account keeps its seat until the background task gets to it.
-    seats = state.seats.all().under(team).keys()
     Members {
-      members: seats.filter_map(((_, id)) => Named { id, name: (try accounts.get(id)).name }),
+      members: state.members_of(team, accounts).map(it => Named { id: it.id, name: it.name }),
     }
   })
 }
