@@ -65,6 +65,8 @@ pub fn State.teams_of(self, member: Str) -> List<Text> {
 
 // A deleted account keeps its seats until a background task gets to them, and is left out here.
 pub fn State.members_of(self, team: Str, accounts: Members) -> List<Member> {
+  claim result.size <= @seats.count_under(team)
+
   @seats.all().under(team).keys().filter_map(((_, id)) => accounts.get(id))
 }
 

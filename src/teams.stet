@@ -73,14 +73,14 @@ fn remove_member(caller: SignedIn<Text>, request: Request, team: Str, id: Str) -
   database.write(request, caller, (state, tx) => {
     access.permit_member(state, tx, team)
     if not state.is_member(team, id) { fail error.not_found() }
-    if state.seats.count_under(team) == 1 {
+    state.seats.remove((team, id))
+    if state.members_of(team, tx.members).is_empty() {
       fail error.conflict(
         "the last member can't leave, but can delete the team",
         code: "last_member",
       )
     }
 
-    state.seats.remove((team, id))
     tx.withhold_stored_responses(id)
     http.empty(204)
   })
