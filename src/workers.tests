@@ -1,4 +1,5 @@
 import json
+import sim
 import server/scenarios {
   TestClient, becomes_true, kill, power_loss, send_sigterm, set_disk_fault, start, wait,
 }
@@ -188,6 +189,43 @@ test "a team with one job gets its turns while others flood the workers" {
       expect turns >= 5 and 5 <= flood_turns <= max_ratio * turns + 3
     }
   })
+}
+
+// Makes that many teams, each with a member who can submit its cases.
+fn create_crowd(count: Size) -> List<(TestClient, Text)> {
+  founders = List.filled_by(count.ceil_div(100), i => sign_up("founder-{i}"))
+  tasks.map_index(count, max_tasks: 50, i => {
+    founder = founders[i / 100]
+    (copy founder, create_team(founder, "Team {i}"))
+  })
+}
+
+fn submit_one_each(crowd: [(TestClient, Text)]) -> List<Text> {
+  tasks.map(crowd, max_tasks: 50, ((member, team)) => {
+    submit_case(member, team, sum_under_100, long_sum)
+  })
+}
+
+// Simulated work takes no time, so this measures it by the bytes that are allocated.
+fn work_of_restart(teams: Size) -> Int {
+  var work = 0
+  with_pool(1, 1, () => {
+    crowd = create_crowd(teams)
+    set_disk_fault(:slow(100ms))
+    _ = submit_one_each(crowd)
+    kill()
+    work = sim.bytes_allocated(() => {
+      start([])
+      wait(1s)
+    })
+  })
+
+  work
+}
+
+test "a restart with four times as many waiting teams takes at most four times the work" {
+  set_time_limit(5m)
+  expect work_of_restart(400) <= 4 * work_of_restart(100)
 }
 
 test "a team's jobs take turns with each other" {
