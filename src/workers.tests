@@ -206,26 +206,42 @@ fn submit_one_each(crowd: [(TestClient, Text)]) -> List<Text> {
   })
 }
 
-// Simulated work takes no time, so this measures it by the bytes that are allocated.
-fn work_of_restart(teams: Size) -> Int {
-  var work = 0
+// The work at each stage, when that many teams have a job each. Simulated work takes no time, so
+// this measures it by the bytes that are allocated.
+fn work_with(teams: Size) -> Map<Text, Int> {
+  var work = Map<Text, Int>()
   with_pool(1, 1, () => {
     crowd = create_crowd(teams)
     set_disk_fault(:slow(100ms))
-    _ = submit_one_each(crowd)
+    work["submitting"] = sim.bytes_allocated(() => { _ = submit_one_each(crowd) })
+    work["waiting"] = sim.bytes_allocated(() => wait(10s))
+
     kill()
-    work = sim.bytes_allocated(() => {
+    work["restarting"] = sim.bytes_allocated(() => {
       start([])
       wait(1s)
     })
+
+    kill()
+    set_disk_fault(:ok)
+    work["finishing"] = sim.bytes_allocated(() => {
+      start(["SLICE_ATTEMPTS=1000"])
+      wait(10s)
+    })
+
+    for (member, team) in crowd {
+      expect member.get("{team}/jobs").text_at("jobs.0.status") == "done"
+    }
   })
 
   work
 }
 
-test "a restart with four times as many waiting teams takes at most four times the work" {
+test "at no stage does the work grow faster than the number of waiting teams" {
   set_time_limit(5m)
-  expect work_of_restart(400) <= 4 * work_of_restart(100)
+  (few, many) = (work_with(100), work_with(400))
+  too_costly = many.keys().filter(stage => (many.get(stage) else 0) > 4 * (few.get(stage) else 0))
+  expect too_costly == []
 }
 
 test "a team's jobs take turns with each other" {
