@@ -118,7 +118,7 @@ fn submit(caller: SignedIn<Text>, request: Request, team: Str, case: Case) -> Re
     created
   })
 
-  workers.check_for_work.wake_all()
+  workers.note_job(team)
   response
 }
 

@@ -13,6 +13,7 @@ import server/rules
 import server/saved_state { Tx }
 import server/work_queue
 import ./access
+import ./roster { Teams }
 import ./search { Progress, Search, SliceSize }
 import ./state { database, Job, State }
 
@@ -25,10 +26,7 @@ pub fn pool_from_settings() -> Pool {
   }
 }
 
-// Wake this after saving a new job.
-pub const check_for_work = tasks.Notify.new()
-
-// A save whose outcome was unknown can add a job with no wake, so the store is also polled.
+// A save whose outcome was unknown can add a job with no `note_job`, so the store is also polled.
 const poll_interval = 5s
 const retry_delay = 1s
 const queue_capacity = 100_000
@@ -37,56 +35,48 @@ data Slice { team: Text, job_id: Text }
 
 locked port Slices = work_queue.Queue<Slice, ()>
 
-// The teams that have a feeder.
-type FedTeams { teams: Set<Text> = Set(), feeders_started: Int = 0 }
-
-shared port Fed = FedTeams { has, add, remove }
-
-fn FedTeams.has(self, team: Str) -> Bool { @teams.has(team) }
-fn FedTeams.remove(edit self, team: Str) { _ = @teams.swap_remove(team) }
-
-// Returns a tenant number for the team, by which the queue tells it from the others.
-fn FedTeams.add(edit self, team: Str) -> Int {
-  @teams.add(team)
-  @feeders_started += 1
-  @feeders_started
-}
+// Call this after saving a new job.
+pub fn note_job(team: Str) { Teams.add(team) }
 
 // Runs until it's canceled.
 pub fn run(pool: Pool) {
-  with Slices = work_queue.new(queue_capacity), Fed = FedTeams {} {
+  Teams.clear()  // If this is being started again, its last feeders are gone.
+  with Slices = work_queue.new(queue_capacity) {
     _ = tasks.all(
       () => tasks.each_index(pool.workers, _ => {
         work_queue.worker(Slices, slice => work_on(slice, pool.slice_size))
       }),
-      () => tasks.workers(next_to_feed, ((team, tenant)) => feed(team, tenant, pool.workers)),
+      () => tasks.workers(
+        roster.wait_for_next,
+        ((team, tenant)) => feed(team, tenant, pool.workers),
+      ),
+      poll_store,
     )
   }
 }
 
-fn next_to_feed() -> tasks.Next<(Text, Int)> {
-  _ = check_for_work.wait_until(poll_interval, () => unfed_team() is not none)
-  if tasks.is_canceled() { return :done }
-  team = unfed_team() else return :not_yet
-  :ok((team, Fed.add(team)))
+fn poll_store() {
+  while not tasks.is_canceled() {
+    var last: Text? = none
+    while database.state().next_waiting_team(after: last) is some(team) {
+      Teams.add(team)
+      last = team
+    }
+
+    _ = tasks.sleep(poll_interval)
+  }
 }
 
-fn unfed_team() -> Text? {
-  state = database.state()
-  var team = try state.next_waiting_team(after: none)
-  while Fed.has(team) { team = try state.next_waiting_team(after: team) }
-  team
-}
-
-// However its feeding ends, the team has to leave Fed, or it would never get another feeder.
+// However its feeding ends, the team has to be released, or it would never get another feeder.
 fn feed(team: Str, tenant: Int, batch_size: Size) {
   tasks.isolated(() => queue_slices(team, tenant, batch_size)) catch stop {
     if not tasks.is_canceled() { Log.line("the feeder of team {team} was stopped: {stop}") }
     _ = tasks.sleep(retry_delay)
   }
 
-  Fed.remove(team)
-  check_for_work.wake_all()  // A job may have arrived since this last looked.
+  // Look after releasing it, since adding a team does nothing while it has a feeder.
+  Teams.release(team)
+  if not database.state().longest_waiting(team, 1).is_empty() { Teams.add(team) }
 }
 
 // Queues the team's jobs, `batch_size` slices at a time, until they're all done.
