@@ -17,6 +17,7 @@ data Vectors is Json { submitted: List<Int> }
 const longest = 100_000
 const flood_size = 97  // With the three largest cases, this fills a team's quota of items.
 const backlog_size = 1_000
+const crowd_size = 600
 
 // Starts the server, and waits until it says that it's ready.
 fn start(variables: List<exec.EnvVar> = []) -> exec.Child {
@@ -36,15 +37,19 @@ fn start(variables: List<exec.EnvVar> = []) -> exec.Child {
 // A team's CI script.
 type Script { api: web.Client, team: Text }
 
-fn new_team(name: Str) -> Script {
+fn sign_up(name: Str) -> web.Client {
   url = settings.url("URL") else panic("URL isn't set")
   var api = web.Client { site: web.site(url) }
   login = json.object().put("name", name).put("password", "a long password").finish()
   api.auth = web.bearer_from_secret(api.post_json<Joined>("/join", login).token, url)
-  team = api.post_json<Made>("/teams", `{"name":"A team"}`).id
-  key = api.post_json<Key>("/teams/{team}/keys", `{"label":"ci"}`).key
-  api.auth = web.bearer_from_secret(key, url)
-  Script { api, team }
+  api
+}
+
+fn new_team(founder: web.Client) -> Script {
+  url = settings.url("URL") else panic("URL isn't set")
+  team = founder.post_json<Made>("/teams", `{"name":"A team"}`).id
+  key = founder.post_json<Key>("/teams/{team}/keys", `{"label":"ci"}`).key
+  Script { api: web.Client { site: web.site(url), auth: web.bearer_from_secret(key, url) }, team }
 }
 
 fn case_json(property: Str, vector: List<Int>) -> Text {
@@ -57,9 +62,11 @@ fn Script.status_of_submitting(self, case: Str) -> u16? {
   @api.send("/teams/{@team}/jobs", web.Request { method: "POST", body: :json(case) }).status()
 }
 
+fn Script.job(self, id: Str) -> Job { @api.get_json<Job>("/teams/{@team}/jobs/{id}") }
+
 fn Script.finished(self, id: Str) -> Job {
   for _ in 0..6_000 {
-    job = @api.get_json<Job>("/teams/{@team}/jobs/{id}")
+    job = @job(id)
     if job.result is not none { return job }
     _ = tasks.sleep(10ms)
   }
@@ -85,7 +92,7 @@ fn check_turns(ann: Script) {
     exec.EnvVar { name: "SLICE_ATTEMPTS", value: "1" },
   ])
 
-  cy = new_team("cy")
+  cy = new_team(sign_up("cy"))
   case = case_json(`{"name":"no_equal_neighbors"}`, [3, 8, 8])
   flood = tasks.map_index(backlog_size, max_tasks: 8, _ => cy.submit(case))
   whole = ann.finished(ann.submit(case))
@@ -106,6 +113,32 @@ fn check_turns(ann: Script) {
   stop(server)
 }
 
+// More teams have a job than can have a feeder at once, and Ann then submits one. She has to get
+// turns long before any of theirs is done.
+fn check_crowd() {
+  var server = start([
+    exec.EnvVar { name: "DATA", value: "crowd" },
+    exec.EnvVar { name: "STET_MEMORY", value: "64M" },  // room for 512 feeders
+    exec.EnvVar { name: "WORKERS", value: "1" },
+    exec.EnvVar { name: "SLICE_ATTEMPTS", value: "1" },
+  ])
+
+  founders = List.filled_by(crowd_size / 100, i => sign_up("founder-{i}"))
+  crowd = tasks.map_index(crowd_size, max_tasks: 8, i => new_team(founders[i / 100]))
+  ann = new_team(sign_up("ann"))
+  case = case_json(`{"name":"no_equal_neighbors"}`, [3, 8, 8])
+  flood = tasks.map(crowd, max_tasks: 8, script => script.submit(case))
+  id = ann.submit(case)
+  var turns = 0
+  while turns < 3 {
+    _ = tasks.sleep(10ms)
+    turns = ann.job(id).attempts
+    check(crowd[0].job(flood[0]).result is none, "a team gets turns among a crowd of others")
+  }
+
+  stop(server)
+}
+
 fn stop(server: exec.Child) {
   // On Windows, :term is a kill.
   stopped = exec.stop(server, :term, 10s)
@@ -114,7 +147,7 @@ fn stop(server: exec.Child) {
 
 fn main() {
   var server = start()
-  (ann, bo) = (new_team("ann"), new_team("bo"))
+  (ann, bo) = (new_team(sign_up("ann")), new_team(sign_up("bo")))
 
   // The longest vectors, of the longest numbers.
   rising = List.filled_by(longest, i => Int.min_value() + i - (if i == 77_777 { 2 } else { 0 }))
@@ -156,4 +189,5 @@ fn main() {
   stop(server)
 
   check_turns(ann)
+  check_crowd()
 }
