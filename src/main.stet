@@ -42,11 +42,12 @@ fn sign_in(request: http.SignInRequest) -> auth.SignIn<Text> {
   members.identify_caller(request, database.members())
 }
 
-pub fn main() {
+pub fn main() { serve(workers.pool_from_settings()) }
+
+pub fn serve(pool: workers.Pool) {
   system.private_file_modes()  // so that this machine's other users can't read what it saves
   host = settings.host("HOST") else "127.0.0.1"
   port = settings.port("PORT") else 8080
-  pool = workers.pool_from_settings()
   http_config = http.Config {
     max_body: 65_536,
     calls_per_tenant: 128,  // so that a flood of requests leaves room for other teams' too

@@ -17,7 +17,7 @@ import ./roster { Teams }
 import ./search { Progress, Search, SliceSize }
 import ./state { database, Job, State }
 
-pub data Pool { workers: Size, slice_size: SliceSize }
+pub data Pool { workers: Size, slice_size: SliceSize, max_feeders: Int = tasks.as_many_as_fit }
 
 pub fn pool_from_settings() -> Pool {
   Pool {
@@ -47,6 +47,7 @@ pub fn run(pool: Pool) {
         work_queue.worker(Slices, slice => work_on(slice, pool.slice_size))
       }),
       () => tasks.workers(
+        max_tasks: pool.max_feeders,
         roster.wait_for_next,
         ((team, tenant)) => feed(team, tenant, pool.workers),
       ),
