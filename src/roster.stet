@@ -11,7 +11,7 @@ pub type Roster {
 }
 
 // Requests on any core add to this.
-pub locked port Teams = Roster { add, take_next, release, clear }
+pub locked port Teams = Roster { add, has_line, take_next, release, clear }
 
 default Teams = Roster {}
 
@@ -21,6 +21,8 @@ pub fn Roster.add(edit self, team: Str) {
   @line.push_back(team)
   team_added.wake_all()
 }
+
+pub fn Roster.has_line(self) -> Bool { not @line.is_empty() }
 
 // Returns the next team to feed, and a tenant number by which the queue tells it from the others.
 pub fn Roster.take_next(edit self) -> (Text, Int)? {

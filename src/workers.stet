@@ -2,7 +2,8 @@
 //
 // The store says which jobs are unfinished, so a restart needs no recovery. Each team that has any
 // gets a feeder, which puts a few of them at a time in the queue. However many cases a team
-// submits, it has no more slices there than there are workers.
+// submits, it has no more slices there than there are workers. If there isn't room for that many
+// feeders, teams take turns at having one.
 import cores
 import error
 import runtime
@@ -80,13 +81,15 @@ fn feed(team: Str, tenant: Int, batch_size: Size) {
   if not database.state().longest_waiting(team, 1).is_empty() { Teams.add(team) }
 }
 
-// Queues the team's jobs, `batch_size` slices at a time, until they're all done.
+// Queues the team's jobs, `batch_size` slices at a time, until they're all done or another team is
+// waiting for a feeder.
 fn queue_slices(team: Str, tenant: Int, batch_size: Size) {
   runtime.set_tenant(tenant)
   while not tasks.is_canceled() {
     job_ids = database.state().longest_waiting(team, batch_size)
     if job_ids.is_empty() { return }
     _ = tasks.map(job_ids, job_id => take_turn(Slice { team, job_id }))
+    if Teams.has_line() { return }
   }
 }
 
