@@ -83,6 +83,26 @@ test "a job is hidden from outsiders and from other teams' keys, under either te
   })
 }
 
+// The access test can't make up a failing case of every property.
+test "an outsider can't submit a case of any property, whether or not it fails" {
+  with_server(() => {
+    (ann, bo) = (sign_up("ann"), sign_up("bo"))
+    jobs = "{create_team(ann, "Red")}/jobs"
+    (script, _) = new_key(bo, create_team(bo, "Blue"))
+    for property in catalog.examples {
+      (failing, passing) = (case_json(property, [90, 90, 1]), case_json(property, [1]))
+      for outsider in [bo, script] {
+        expect outsider.post(jobs, failing).status() == 404
+        expect outsider.post(jobs, passing).status() == 404
+      }
+
+      expect ann.post(jobs, failing).status() == 201 and ann.post(jobs, passing).status() == 422
+    }
+
+    expect ann.get(jobs).int_at("jobs.size") == catalog.examples.size
+  })
+}
+
 test "another team's cursor gives the first page of your own" {
   with_server(() => {
     (ann, bo) = (sign_up("ann"), sign_up("bo"))
