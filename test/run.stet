@@ -147,7 +147,8 @@ fn stop(server: exec.Child) {
 
 fn main() {
   var server = start()
-  (ann, bo) = (new_team(sign_up("ann")), new_team(sign_up("bo")))
+  bo_in_person = sign_up("bo")
+  (ann, bo) = (new_team(sign_up("ann")), new_team(bo_in_person))
 
   // The longest vectors, of the longest numbers.
   rising = List.filled_by(longest, i => Int.min_value() + i - (if i == 77_777 { 2 } else { 0 }))
@@ -186,6 +187,8 @@ fn main() {
 
   check(bo.status_of_submitting(sum_case) == some(409), "a team's quota is enforced")
   check(bo.newest_jobs().size == flood_size + 3, "every job is listed")
+  deleted = bo_in_person.send("/teams/{bo.team}", web.Request { method: "DELETE" })
+  check(deleted.status() == some(204), "a team at its quota can be deleted")
   stop(server)
 
   check_turns(ann)
