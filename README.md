@@ -79,18 +79,21 @@ library's word for what its tables do, who the caller is, and which keys are a t
   same, its smallest vector so far only gets smaller, and a finished job isn't edited.
 - Every saved step is one that the uninterrupted run from that job's submitted vector goes through.
   This is proved from an empty store on, and nothing checks it of rows that an older build saved.
-- A job has a `result` just when its search is done. That result, with its `steps` and `attempts`,
-  is the uninterrupted run's. `smallest_so_far` is the saved step's vector.
+- A job is shown with its own property, and has a `result` just when its search is done. That
+  result, with its `steps` and `attempts`, is the uninterrupted run's. `smallest_so_far` is the saved
+  step's vector.
 
 These stop at the rows in memory and at a reply's fields. Reading a request into a job, writing rows
 to disk, loading them and writing JSON are only tested. So is that the workers get to every job.
 
 **Keeping teams apart:**
 
-- The check on the job routes lets in just the team's members and its keys.
+- The check on reading jobs lets in just the team's members and its keys.
 - Only a team's members change who is in it, and only its members and keys add or delete its jobs,
-  by any route. A team always has a member, and no membership or job outlives it. How a change is
-  matched to one of the team's keys (`is_by_key_of`) is only tested.
+  by any route. That they're all allowed to is only tested, and so is how a change is matched to one
+  of the team's keys (`is_by_key_of`).
+- A team always has a membership, though it may be a deleted account's that is about to be removed.
+  No membership or job outlives its team.
 - Adding, changing or deleting a team's job makes no difference to an outsider's reply or refusal
   when they ask for any job, any job's vectors, or that team's list. Any other team's list holds only
   that team's jobs, but its order and paging are only tested. This trusts each handler to pass on
@@ -101,11 +104,14 @@ to disk, loading them and writing JSON are only tested. So is that the workers g
 - **Saving and loading.** Every step of extreme cases of each property, and generated steps, come
   back exactly from a store's journal and its snapshot. Between restarts, a job shows only the
   uninterrupted run's steps. Accepted cases are finished through crashes, power losses and a bad disk.
-- **Turns.** In simulation, a team with one job gets its share of slices during a flood. On the built
-  server, a job that's submitted behind 1,000 of another team's finishes before the newest 200 of
-  those are half done. test/run.stet also sends it the longest vectors, and kills it.
+- **Turns.** In simulation, every team gets its share of slices during a flood, and the work of taking
+  turns grows no faster than the number of teams. On the built server, a job that's submitted behind
+  1,000 of another team's finishes before the newest 200 of those are half done, and one behind 600
+  other teams gets turns while they're still going. test/run.stet also sends it the longest vectors,
+  and kills it.
 - **Access.** No route shows or changes another team's data, or tells an outsider that a case was
   submitted. Only members make, list and revoke keys, and revoked keys and removed members lose
   access.
-- **Checked on every change:** the quotas, which aren't proved. The proved rules on saved data are
-  checked too, except that a step is on its job's own run, which would mean running each slice twice.
+- **Checked on every change:** the quotas, and that nobody leaves a team to deleted accounts. Those
+  aren't proved. The proved rules on saved data are checked too, except that a step is on its job's
+  own run, which would mean running each slice twice.
