@@ -9,9 +9,10 @@
 - **Who may sign up?** The spec doesn't say, so anyone who can reach the service may, and may make
   teams. Each team gets its own turns, so run it where only your own people can reach it.
 - **Should there be a quota across teams?** There's only one for each team, which is about 100 MB.
-  So one account can fill the server's memory with its 100 teams, and writes then get 507 until jobs
-  are deleted. Under a limit of 512 MB, four full teams are enough. The alternatives are a quota for
-  each account, letting old jobs expire, or keeping jobs on disk.
+  So one account can fill the server's memory with its 100 teams. Other teams' cases are then refused
+  with 507 or 503, the large ones first, until jobs are deleted. Under a limit of 512 MB, four full
+  teams are enough. The alternatives are a quota for each account, letting old jobs expire, or keeping
+  jobs on disk.
 - **Should you have to agree to join a team?** You don't, so anyone who knows your id, such as a former
   teammate, can put you in 100 teams. You then can't make or join another until you leave some. The
   alternative is an invitation that you accept.
