@@ -1,23 +1,11 @@
 # Notes
 
 ## Open questions
-- **What exactly is "sorted after insertion"?** Here a `value` goes in before the first larger item,
-  and the whole vector then has to be in order.
-- **May a result hold numbers that weren't submitted?** The spec's order allows it, and teams want the
-  smallest vector, so it may: `[60, 60]` with a bound of 100 becomes `[100]`. With today's
-  catalog, the smallest vector depends only on the property, and not on the case.
-- **Who may sign up?** The spec doesn't say, so anyone who can reach the service may, and may make
-  teams. Each team gets its own turns, so run it where only your own people can reach it.
 - **Should there be a quota across teams?** There's only one for each team, which is about 100 MB.
   So one account can fill the server's memory with its 100 teams. Other teams' cases are then refused
   with 507 or 503, the large ones first, until jobs are deleted. Under a limit of 512 MB, four full
   teams are enough. The alternatives are a quota for each account, letting old jobs expire, or keeping
   jobs on disk.
-- **Should you have to agree to join a team?** You don't, so anyone who knows your id, such as a former
-  teammate, can put you in 100 teams. You then can't make or join another until you leave some. The
-  alternative is an invitation that you accept.
-- **May deleting a team pause other teams' writes?** It's one change, so at the team's full quota they
-  wait for up to 0.3 s. The alternative is to close the team at once and remove its jobs in batches.
 
 ## Rules that must always hold
 1. The vector that I'm given still fails my property.
@@ -30,14 +18,20 @@
 
 ## Other rules
 - Items are 64-bit signed integers, and sums are exact.
+- "Sorted after insertion" means that `value` goes in before the first larger item, and the whole
+  vector then has to be in order.
+- A result may hold numbers that weren't submitted: `[60, 60]` with a bound of 100 becomes `[100]`.
 - A vector for which the property holds is refused with 422 `does_not_fail`, and no job is made.
 - A vector can have 100,000 items. A team can keep 10,000 jobs with 10,000,000 submitted items in
   all, and gets 409 past that. Jobs stay until they're deleted.
 - A team's own jobs take turns too, by the machine's clock. One job uses one worker at a time, so a
   team with several jobs can use more workers than a team with one.
 - A slice that can't be saved is tried again every second, from the last saved step.
-- All of a team's members have the same rights. Whoever knows your id can add you to a team, and you
-  can leave it. A team can have 1,000 members and 100 keys, and a member can be in 100 teams.
+- Anyone who can reach the service may sign up, and make teams.
+- All of a team's members have the same rights. A member who knows your id can add you without your
+  agreement, and you can leave. A team can have 1,000 members and 100 keys, and a member can be in
+  100 teams, including those that others put them in.
+- Deleting a team is one change, so at its full quota other writers may wait for about 0.3 s.
 - A team's last member can't leave it (409 `last_member`), and a deleted account doesn't count as
   another. If they delete their account, the team is deleted with its jobs and keys. That's done in
   the background, and its keys work until then.

@@ -16,6 +16,9 @@ so a job goes on after a restart and ends exactly as an uninterrupted run would.
 | `WORKERS` | 4 | How many slices run at once |
 | `SLICE_ATTEMPTS` | 200 | How many smaller vectors a job tries before it saves its step |
 
+**Anyone who can reach the service may sign up** and make teams, so run it where only your own
+people can reach it.
+
 Sign up, and make a team and a key for its CI:
 
     api=127.0.0.1:8080
