@@ -77,6 +77,25 @@ test "a job goes on from its saved step after each kind of restart, in slices of
   })
 }
 
+test "a job has the same label and submission time when it's done, and after a restart" {
+  with_pool(4, 1, () => {
+    ann = sign_up("ann")
+    jobs = "{create_team(ann, "Red")}/jobs"
+    set_disk_fault(:slow(100ms))  // so that each slice is saved at a later time
+    accepted = ann.post(jobs, case_json(sum_under_100, [60, -7, 60, 3], label: "cart"))
+    job = "{jobs}/{accepted.text_at("id")}"
+    expect becomes_true(5m, () => is_done(ann, job))
+    done = ann.get(job)
+    expect done.json_at("result") == "[100]"
+
+    start([])
+    for reply in [accepted, done, ann.get(job)] {
+      expect reply.text_at("label") == "cart"
+      expect reply.text_at("submitted_at") == accepted.text_at("submitted_at")
+    }
+  })
+}
+
 // Returns a job's counts and its smallest vector so far, as they were at one moment.
 fn shown_step(client: TestClient, job: Str) -> (Int, Int, Text) {
   loop {
@@ -302,13 +321,13 @@ test "a slice is saved only over the step that it began from" {
   (some(saved), some(stale)) = (short, long) else panic("the search isn't done")
   now = Moment.epoch()
   job = Job { label: "", submitted: long_sum, submitted_at: now, search: first, waiting_since: now }
-  var state = State {}, tx = saved_state.fake_tx("", now)
+  var state = State {}, tx = saved_state.fake_tx("", now + 1s)
   state.jobs.insert(("red", "job"), Private("red", job))
 
   for progress in [saved, stale] {
     save(edit state, edit tx, Slice { team: "red", job_id: "job" }, progress)
     expect state.jobs.get(("red", "job"))
-      == some(Private("red", Job { ..job, search: saved.reached }))
+      == some(Private("red", Job { ..job, search: saved.reached, waiting_since: tx.now }))
   }
 
   expect search.advance(search.run_to_end(first), 1) is none
