@@ -15,6 +15,7 @@
 4. A case that was accepted is never lost, and ends with the smallest vector that fails.
 5. Another team's flood of cases doesn't hold up mine.
 6. Only my team's members and its live keys can see, submit or delete its jobs.
+7. My job's label and submission time never change.
 
 ## Other rules
 - Items are 64-bit signed integers, and sums are exact.

@@ -78,13 +78,14 @@ library's word for what its tables do, who the caller is, and which keys are a t
 
 **Saved jobs,** for every route and worker, including those added later:
 
-- A new job starts from its submitted vector. From then on that vector and its property stay the
-  same, its smallest vector so far only gets smaller, and a finished job isn't edited.
+- A new job starts from its submitted vector. From then on that vector, its property, its label and
+  its submission time stay the same, its smallest vector so far only gets smaller, and a finished
+  job isn't edited.
 - Every saved step is one that the uninterrupted run from that job's submitted vector goes through.
   This is proved from an empty store on, and nothing checks it of rows that an older build saved.
-- A job is shown with its own property, and has a `result` just when its search is done. That
-  result, with its `steps` and `attempts`, is the uninterrupted run's. `smallest_so_far` is the saved
-  step's vector.
+- A job is shown with its own property, label and submission time, and has a `result` just when its
+  search is done. That result, with its `steps` and `attempts`, is the uninterrupted run's.
+  `smallest_so_far` is the saved step's vector.
 
 These stop at the rows in memory and at a reply's fields. Reading a request into a job, writing rows
 to disk, loading them and writing JSON are only tested. So is that the workers get to every job.

@@ -52,6 +52,7 @@ fn view(id: Str, job: Job) -> JobView {
     job.search.is_done() and vector == job.search.vector and catalog.breaks(vector, result.property)
   }
 
+  claim result.label == job.label and result.submitted_at == job.submitted_at
   claim result.property == job.search.property
   claim (result.status is :done) == (result.result is not none)
   claim (result.status is :done) == job.search.is_done()

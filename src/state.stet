@@ -161,6 +161,17 @@ pub State is saved_state.Stored {
       tx.keeps_rule("a job only goes forward, on the case that was submitted", goes_forward)
     proved require kept_forward
 
+    labels_and_times_stay = jobs.all_changes(before.jobs, ((team, _), old_job, job) => {
+      reader = private_rows.read_as(team)
+      earlier = old_job?.read(reader) else return true
+      later = job?.read(reader) else return true
+      later.label == earlier.label and later.submitted_at == earlier.submitted_at
+    })
+
+    kept_labels_and_times =
+      tx.keeps_rule("a job's label and submission time never change", labels_and_times_stay)
+    proved require kept_labels_and_times
+
     has_team = jobs.all_changes(before.jobs, ((team, _), _, job) => job is none or teams.has(team))
       and teams.all_changes(before.teams, (id, _, _) => teams.has(id) or jobs.count_under(id) == 0)
     tx.guard_rule("a job doesn't outlive its team", has_team)

@@ -159,6 +159,24 @@ test "a finished job stays as it is" {
   expect not may_save(finished, later) and not may_save(finished, finished)
 }
 
+test "a job's label and submission time never change" {
+  (label, shift) = (each("cart", "Cart", ""), each(0ms, 1ms, -1ms))
+  earlier = Job { ..job_at(step_of([7, 7], 0), [7, 7]), label: "cart" }
+  later = Job {
+    ..earlier,
+    search: step_of([7, 7], 1),
+    label,
+    submitted_at: earlier.submitted_at + shift,
+  }
+
+  var before = State {}
+  add_team(edit before, "red", "ann")
+  before.jobs.insert(("red", "job"), Private("red", earlier))
+  expect is_allowed_from(before, each("", "ann"), state => {
+    state.jobs.put(("red", "job"), Private("red", later))
+  }) == (label == "cart" and shift == 0ms)
+}
+
 test "a job doesn't outlive its team" {
   expect not is_allowed("ann", state => {
     state.teams.remove("red")
