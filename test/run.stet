@@ -13,6 +13,7 @@ data Key is Json { key: Text }
 data Job is Json { id: Text, steps: Int, attempts: Int, result: List<Int>? }
 data Jobs is Json { jobs: List<Job> }
 data Vectors is Json { submitted: List<Int> }
+data Refusal is Json { error: Text }
 
 const longest = 100_000
 const flood_size = 97  // With the three largest cases, this fills a team's quota of items.
@@ -58,8 +59,25 @@ fn case_json(property: Str, vector: List<Int>) -> Text {
 
 fn Script.submit(self, case: Str) -> Text { @api.post_json<Made>("/teams/{@team}/jobs", case).id }
 
-fn Script.status_of_submitting(self, case: Str) -> u16? {
-  @api.send("/teams/{@team}/jobs", web.Request { method: "POST", body: :json(case) }).status()
+// Returns "201", or a refusal's status and code, as in "409 conflict".
+fn Script.answer_to(self, case: Str) -> Text {
+  request = web.Request { method: "POST", body: :json(case) }
+  :response(reply) = @api.send("/teams/{@team}/jobs", request) else panic("there was no reply")
+  if reply.status == 201 {
+    "201"
+  } else {
+    "{reply.status} {json.decode<Refusal>(reply.body).error}"
+  }
+}
+
+// Submits the case until it's refused, and returns how often it was accepted, and the refusal.
+fn Script.fill(self, case: Str) -> (Int, Text) {
+  var accepted = 0
+  loop {
+    answer = @answer_to(case)
+    if answer != "201" { return (accepted, answer) }
+    accepted += 1
+  }
 }
 
 fn Script.job(self, id: Str) -> Job { @api.get_json<Job>("/teams/{@team}/jobs/{id}") }
@@ -72,6 +90,10 @@ fn Script.finished(self, id: Str) -> Job {
   }
 
   panic("a job didn't finish")
+}
+
+fn deletes(api: web.Client, path: Url) -> Bool {
+  api.send(path, web.Request { method: "DELETE" }).status() == some(204)
 }
 
 fn check(holds: Bool, what: Literal) {
@@ -93,7 +115,7 @@ fn check_turns(ann: Script) {
   ])
 
   cy = new_team(sign_up("cy"))
-  case = case_json(`{"name":"no_equal_neighbors"}`, [3, 8, 8])
+  case = neighbors_case([3, 8, 8])
   flood = tasks.map_index(backlog_size, max_tasks: 8, _ => cy.submit(case))
   whole = ann.finished(ann.submit(case))
   check(whole.result == some([0, 0]), "a case is shrunk behind a backlog")
@@ -126,7 +148,7 @@ fn check_crowd() {
   founders = List.filled_by(crowd_size / 100, i => sign_up("founder-{i}"))
   crowd = tasks.map_index(crowd_size, max_tasks: 8, i => new_team(founders[i / 100]))
   ann = new_team(sign_up("ann"))
-  case = case_json(`{"name":"no_equal_neighbors"}`, [3, 8, 8])
+  case = neighbors_case([3, 8, 8])
   flood = tasks.map(crowd, max_tasks: 8, script => script.submit(case))
   id = ann.submit(case)
   var turns = 0
@@ -137,6 +159,65 @@ fn check_crowd() {
   }
 
   stop(server)
+}
+
+fn neighbors_case(vector: List<Int>) -> Text { case_json(`{"name":"no_equal_neighbors"}`, vector) }
+
+fn sevens(count: Size) -> Text { neighbors_case(List.filled(count, 7)) }
+
+// Ann's 100 teams take all the room that they can, and Bo's team then uses its allowance.
+fn check_allowance() {
+  variables: List<exec.EnvVar> = [
+    exec.EnvVar { name: "DATA", value: "allowance" },
+    exec.EnvVar { name: "STET_MEMORY", value: "512M" },
+  ]
+
+  var server = start(variables)
+  (large, pair, full) = (sevens(longest), neighbors_case([1, 1]), "507 service_full")
+  ann = sign_up("ann")
+  teams = List.filled_by(100, _ => new_team(ann))
+  fills = teams.map(team => team.fill(large))
+  check(fills[0] == (100, "409 conflict"), "a team alone reaches its quota")
+  check(
+    fills[1..].all(((accepted, refusal)) => accepted >= 1 and refusal == full),
+    "each team gets its allowance, and is stopped by the shared limit",
+  )
+
+  check(fills[99].0 == 1, "the last team gets only its allowance")
+
+  bo = new_team(sign_up("bo"))
+  small = bo.submit(neighbors_case([4, 9, 9]))
+  check(bo.finished(small).result == some([0, 0]), "a case is shrunk past the shared limit")
+  rest = bo.submit(sevens(longest - 3))
+  check(bo.answer_to(pair) == full, "the allowance has 100,000 items")
+  check(bo.answer_to(neighbors_case([1, 2])) == "422 does_not_fail", "a passing case gets 422")
+  check(bo.newest_jobs().size == 2, "a refused case makes no job")
+
+  check(deletes(bo.api, "/teams/{bo.team}/jobs/{rest}"), "a job can be deleted")
+  check(bo.fill(pair) == (99, full), "the allowance has 100 jobs")
+
+  stop(server)
+  server = start(variables)
+  check(bo.answer_to(pair) == full, "a restart makes no room")
+  check(deletes(bo.api, "/teams/{bo.team}/jobs/{small}"), "a job can be deleted after a restart")
+  check(bo.answer_to(pair) == "201", "deleting a job frees its room")
+  for i, team in teams { check_all_finish(team, fills[i].0) }
+  check_all_finish(bo, 100)
+
+  for team in teams {
+    check(deletes(ann, "/teams/{team.team}"), "a team can be deleted")
+  }
+
+  check(bo.answer_to(large) == "201", "deleting teams frees their room")
+  stop(server)
+}
+
+fn check_all_finish(script: Script, count: Int) {
+  jobs = script.newest_jobs()
+  check(jobs.size == count, "no accepted case is dropped")
+  for job in jobs {
+    check(script.finished(job.id).result == some([0, 0]), "every job finishes")
+  }
 }
 
 fn stop(server: exec.Child) {
@@ -158,7 +239,7 @@ fn main() {
   check(stored.submitted == rising, "a long vector is kept")
 
   paired = List.filled_by(longest, i => Int.max_value() - i + (if i == 50_000 { 1 } else { 0 }))
-  equal = bo.submit(case_json(`{"name":"no_equal_neighbors"}`, paired))
+  equal = bo.submit(neighbors_case(paired))
   check(bo.finished(equal).result == some([0, 0]), "a long vector with equal neighbors shrinks")
 
   huge = List.filled_by(longest, i => if i % 3 == 0 { Int.min_value() } else { Int.max_value() })
@@ -166,15 +247,15 @@ fn main() {
   whole = bo.finished(bo.submit(sum_case))
   check(whole.result == some([123456789012345678]), "a long vector with a huge sum shrinks")
 
-  too_long = case_json(`{"name":"no_equal_neighbors"}`, List.filled(longest + 1, 0))
-  check(bo.status_of_submitting(too_long) == some(400), "a longer vector is refused")
+  too_long = neighbors_case(List.filled(longest + 1, 0))
+  check(bo.answer_to(too_long).starts_with("400 "), "a longer vector is refused")
 
   // Ann is still served during Bo's flood, and the server is killed as the last of it is accepted.
   (flood, _) = tasks.all(
     () => tasks.map_index(flood_size, max_tasks: 8, _ => bo.submit(sum_case)),
     () => {
       _ = tasks.sleep(200ms)
-      small = ann.submit(case_json(`{"name":"no_equal_neighbors"}`, [3, 8, 8]))
+      small = ann.submit(neighbors_case([3, 8, 8]))
       check(ann.finished(small).result == some([0, 0]), "a case is shrunk during a flood")
     },
   )
@@ -185,12 +266,12 @@ fn main() {
     check(bo.finished(id) == Job { ..whole, id }, "a resumed job ends as an uninterrupted one does")
   }
 
-  check(bo.status_of_submitting(sum_case) == some(409), "a team's quota is enforced")
+  check(bo.answer_to(sum_case) == "409 conflict", "a team's quota is enforced")
   check(bo.newest_jobs().size == flood_size + 3, "every job is listed")
-  deleted = bo_in_person.send("/teams/{bo.team}", web.Request { method: "DELETE" })
-  check(deleted.status() == some(204), "a team at its quota can be deleted")
+  check(deletes(bo_in_person, "/teams/{bo.team}"), "a team at its quota can be deleted")
   stop(server)
 
   check_turns(ann)
   check_crowd()
+  check_allowance()
 }
