@@ -16,6 +16,7 @@ import ./accounts
 import ./catalog
 import ./ci_keys
 import ./jobs
+import ./room
 import ./state { database }
 import ./teams
 import ./workers
@@ -42,9 +43,9 @@ fn sign_in(request: http.SignInRequest) -> auth.SignIn<Text> {
   members.identify_caller(request, database.members())
 }
 
-pub fn main() { serve(workers.pool_from_settings()) }
+pub fn main() { serve(workers.pool_from_settings(), room.shared_limit()) }
 
-pub fn serve(pool: workers.Pool) {
+pub fn serve(pool: workers.Pool, shared_limit: room.SharedLimit) {
   system.private_file_modes()  // so that this machine's other users can't read what it saves
   host = settings.host("HOST") else "127.0.0.1"
   port = settings.port("PORT") else 8080
@@ -56,7 +57,7 @@ pub fn serve(pool: workers.Pool) {
 
   // Check the settings first, since opening the data may upgrade it, and that can't be undone.
   http_config.validate(host)
-  with saved_state.Store = database.open() {
+  with settings.Given = settings.give(shared_limit), saved_state.Store = database.open() {
     cores.each(config.core_count(port), _ => {
       http.serve(
         host,

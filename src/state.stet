@@ -1,16 +1,16 @@
 // The stored data, and the rules that it follows. Rows are kept in memory, and each change is
 // synced to a log on disk before its response is sent.
+import settings
 import server/api_keys
 import server/members { Member, Members }
 import server/private_rows { Private }
 import server/saved_state { Tx }
 import server/store
+import ./room { Load, SharedLimit }
 import ./search { Search }
 
 const max_teams_per_member = 100
 const max_members_per_team = 1_000
-const max_jobs_per_team = 10_000
-const max_items_per_team = 10_000_000
 
 pub type Name = Text where not it.is_blank() and it.size <= 200, "must be 1 to 200 bytes of text"
 
@@ -35,13 +35,17 @@ pub data Job {
   waiting_since: Moment,  // when it was submitted, or last had a slice
 }
 
-// `line` has each team's unfinished jobs, in the order that they get their next slices.
-pub data JobIndexes { items: store.Index<Text>, line: store.Index<(Text, Moment)> }
+pub data JobIndexes {
+  items: store.Index<Text>,           // each team's total
+  all_items: store.Index<Int>,        // the service's total, under the key 0
+  line: store.Index<(Text, Moment)>,  // each team's unfinished jobs, in the order of their turns
+}
 
 pub JobIndexes is store.Indexes<(Text, Text), Private<Job>> {
   fn add_keys(edit self, key: (Text, Text), stored: Private<Job>) {
     job = stored.read_for_index(@line)
     @items.add_amount(key.0, job.submitted.size)
+    @all_items.add_amount(0, job.submitted.size)
     if not job.search.is_done() { @line.add((key.0, job.waiting_since)) }
   }
 }
@@ -68,6 +72,23 @@ pub fn State.members_of(self, team: Str, accounts: Members) -> List<Member> {
   claim result.size <= @seats.count_under(team)
 
   @seats.all().under(team).keys().filter_map(((_, id)) => accounts.get(id))
+}
+
+fn State.load_of(self, team: Str) -> Load {
+  Load { jobs: @jobs.count_under(team), items: @jobs.sum_by(it => it.items, team) }
+}
+
+fn State.total_load(self) -> Load {
+  Load { jobs: @jobs.size(), items: @jobs.sum_by(it => it.all_items, 0) }
+}
+
+// Whether the shared limit rules out the job that the team has just added. It doesn't apply to a
+// team that's past its own quota, since that refusal comes first.
+pub fn State.lacks_room_for(self, team: Str) -> Bool {
+  load = @load_of(team)
+  load.is_within(room.quota)
+    and not load.is_within(room.allowance)
+    and not @total_load().is_within(settings.Given<SharedLimit>.get().load)
 }
 
 // Goes through the teams that have unfinished jobs, without visiting each job.
@@ -179,12 +200,23 @@ pub State is saved_state.Stored {
     tx.guard_rule(
       "a team's jobs are limited",
       jobs.all_changes(before.jobs, ((team, _), old_job, _) => {
-        old_job is not none
-          or (jobs.count_under(team) <= max_jobs_per_team
-            and jobs.sum_by(it => it.items, team) <= max_items_per_team)
+        old_job is not none or after.load_of(team).is_within(room.quota)
       }),
       message: "A team can keep 10,000 jobs, with 10,000,000 items in all. Delete some.",
     )
+
+    leaves_room = jobs.all_changes(before.jobs, ((team, _), old_job, _) => {
+      old_job is not none or not after.lacks_room_for(team)
+    })
+
+    kept_room =
+      tx.keeps_rule("a team passes its allowance only within the shared limit", leaves_room)
+    proved require kept_room
+
+    drops_none = jobs.all_changes(before.jobs, (_, old_job, _) => old_job is not none)
+      or jobs.all_changes(before.jobs, (_, _, job) => job is not none)
+    kept_all = tx.keeps_rule("no job is dropped to make room for another", drops_none)
+    proved require kept_all
 
     tx.guard_rule(
       "teams and their members are limited",

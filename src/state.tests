@@ -2,6 +2,8 @@
 // would notice if a rule were weakened or removed.
 import ./catalog { Limit, Property }
 
+with settings.Given = settings.give(SharedLimit { load: Load { jobs: 10_050, items: 10_200_000 } })
+
 // Returns whether the rules let `user_id` make this edit, when Ann is alone in the red team, which
 // has one job.
 fn is_allowed(user_id: Str, make_edit: fn(edit State)) -> Bool {
@@ -186,8 +188,9 @@ test "a job doesn't outlive its team" {
 
 fn may_add_jobs(count: Int, length: Size) -> Bool {
   job = new_job("red", length)
-  is_allowed("ann", state => {
-    state.jobs.remove(("red", "job"))
+  var before = State {}
+  add_team(edit before, "red", "ann")
+  is_allowed_from(before, "ann", state => {
     for i in 0..count { state.jobs.put(("red", "{i}"), job) }
   })
 }
@@ -196,4 +199,37 @@ test "a team's jobs are limited" {
   set_time_limit(120s)
   expect may_add_jobs(10_000, 2) and not may_add_jobs(10_001, 2)
   expect may_add_jobs(100, 100_000) and not may_add_jobs(101, 100_000)
+}
+
+// Returns whether Ann may add a job of that length to the red team, when it and the blue team have
+// these jobs, each given as a count and a length.
+fn may_add_beside(red: (Int, Size), blue: (Int, Size), length: Size) -> Bool {
+  var before = State {}
+  for (team, (count, kept_length)) in [("red", red), ("blue", blue)] {
+    add_team(edit before, team, "ann")
+    job = new_job(team, kept_length)
+    for i in 0..count { before.jobs.insert((team, "{i}"), job) }
+  }
+
+  is_allowed_from(before, "ann", state => state.jobs.insert(("red", "new"), new_job("red", length)))
+}
+
+test "a team passes its allowance only within the shared limit" {
+  set_time_limit(120s)
+  extra = each(0, 1)
+
+  // The service is past its limit, and the team reaches or passes its allowance.
+  expect may_add_beside((99 + extra, 2), (10_000, 2), 2) == (extra == 0)
+  expect may_add_beside((1, 99_998), (102, 100_000), 2 + extra) == (extra == 0)
+
+  // The team is past its allowance, and the service reaches or passes its limit.
+  expect may_add_beside((100, 2), (9_949 + extra, 2), 2) == (extra == 0)
+  expect may_add_beside((2, 99_999), (100, 100_000), 2 + extra) == (extra == 0)
+}
+
+test "no job is dropped to make room for another" {
+  expect not is_allowed("ann", state => {
+    state.jobs.remove(("red", "job"))
+    state.jobs.insert(("red", "new"), new_job("red"))
+  })
 }

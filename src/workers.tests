@@ -6,6 +6,7 @@ import server/scenarios {
 import ./catalog { Insertion, Limit, Property }
 import ./main
 import ./scenes { case_json, create_team, extreme_cases, sign_up, submit_case, with_server }
+import ./room
 
 with scenarios
 
@@ -229,7 +230,7 @@ type Few = Int where 1 <= it <= 4
 type Backlogs = List<Few> where 2 <= it.size <= 6
 
 fn serve_with(pool: Pool) -> u8 {
-  main.serve(pool) catch _ { return 1 }
+  main.serve(pool, room.shared_limit()) catch _ { return 1 }
   0
 }
 

@@ -1,0 +1,25 @@
+// How much teams may keep. Each has a quota, and within that an allowance that's always its own.
+// The rest comes out of a limit that all teams share.
+import runtime
+import system
+
+// `items` counts the submitted vectors, so it doesn't change as jobs shrink.
+pub data Load { jobs: Int, items: Int }
+
+pub fn Load.is_within(self, limit: Load) -> Bool { @jobs <= limit.jobs and @items <= limit.items }
+
+pub const quota = Load { jobs: 10_000, items: 10_000_000 }
+pub const allowance = Load { jobs: 100, items: 100_000 }
+
+pub data SharedLimit { load: Load }
+
+// With 512 MiB this is just over one team's quota, and takes about a quarter of the memory. That
+// leaves as much again for 101 allowances, and room for the jobs that are still shrinking.
+pub fn shared_limit_for(memory_bytes: Int) -> SharedLimit {
+  mebibytes = memory_bytes >> 20
+  SharedLimit { load: Load { jobs: 50 * mebibytes, items: 20_000 * mebibytes } }
+}
+
+pub fn shared_limit() -> SharedLimit {
+  shared_limit_for(runtime.read(:memory_limit) else system.no_limit)
+}
