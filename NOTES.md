@@ -1,12 +1,5 @@
 # Notes
 
-## Open questions
-- **Should there be a quota across teams?** There's only one for each team, which is about 100 MB.
-  So one account can fill the server's memory with its 100 teams. Other teams' cases are then refused
-  with 507 or 503, the large ones first, until jobs are deleted. Under a limit of 512 MB, four full
-  teams are enough. The alternatives are a quota for each account, letting old jobs expire, or keeping
-  jobs on disk.
-
 ## Rules that must always hold
 1. The vector that I'm given still fails my property.
 2. Each step makes my vector smaller: shorter, or as long with lexicographically smaller absolute
@@ -16,6 +9,8 @@
 5. Another team's flood of cases doesn't hold up mine.
 6. Only my team's members and its live keys can see, submit or delete its jobs.
 7. My job's label and submission time never change.
+8. However much another account's teams keep, my team can still use its allowance.
+9. A case that was accepted is never dropped to make room.
 
 ## Other rules
 - Items are 64-bit signed integers, and sums are exact.
@@ -25,6 +20,10 @@
 - A vector for which the property holds is refused with 422 `does_not_fail`, and no job is made.
 - A vector can have 100,000 items. A team can keep 10,000 jobs with 10,000,000 submitted items in
   all, and gets 409 past that. Jobs stay until they're deleted.
+- An outsider's 404, 422 `does_not_fail` and the quota's 409 all come before 507 `service_full`. That
+  one's message gives the allowance, and says nothing of any other team.
+- Jobs within an allowance count toward the shared limit too. Once the service is past it in either
+  jobs or items, no case beyond an allowance is accepted.
 - A team's own jobs take turns too, by the machine's clock. One job uses one worker at a time, so a
   team with several jobs can use more workers than a team with one.
 - A slice that can't be saved is tried again every second, from the last saved step.

@@ -13,6 +13,7 @@ so a job goes on after a restart and ends exactly as an uninterrupted run would.
 |-|-|-|
 | `HOST`, `PORT` | 127.0.0.1, 8080 | Where it listens |
 | `DATA` | data | The folder for its data |
+| `STET_MEMORY` | the container's or the machine's | Its memory limit, such as `512M`, which sets the shared limit below |
 | `WORKERS` | 4 | How many slices run at once |
 | `SLICE_ATTEMPTS` | 200 | How many smaller vectors a job tries before it saves its step |
 
@@ -61,6 +62,25 @@ A script then submits a case, and polls until `status` is `done`. Here the `resu
 A job's `status` is `shrinking` or `done`, and its `result` is null until it's done. `attempts` counts
 the moves that were tried, and `steps` those that shrank the vector. A write that repeats an
 `idempotency-key` header is done only once. NOTES.md has the limits and the smaller rules.
+
+## How much teams can keep
+
+| | Jobs | Submitted items |
+|-|-|-|
+| Each team's allowance | 100 | 100,000 |
+| Each team's quota | 10,000 | 10,000,000 |
+| The shared limit on all teams together, for each MiB of the memory limit | 50 | 20,000 |
+| So with `STET_MEMORY=512M` | 25,600 | 10,240,000 |
+
+A case that leaves its team within its allowance is accepted, even past the shared limit. Any other
+that would leave the service past the shared limit gets 507 `service_full`, and makes no job.
+Deleting a job or a team frees its room at once. The limit goes by what's stored, and only refuses
+new cases, so jobs that are already past it still finish, and can be read and deleted.
+
+With 512 MB, one team alone can reach its quota, and with the shared limit reached there's room for
+101 teams' whole allowances. An account can be in 100 teams, so one account can't lock another out.
+With less memory, that may not hold. **Enough accounts could still fill the memory** with their
+allowances, and cases then get 507 `memory` or 503 until jobs are deleted or `STET_MEMORY` is raised.
 
 ## What's proved
 

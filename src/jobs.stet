@@ -117,11 +117,21 @@ fn submit(caller: SignedIn<Text>, request: Request, team: Str, case: Case) -> Re
     id = tx.new_id()
     created = Created(view(id, job)).respond()
     state.jobs.insert((team, id), Private(team, job))
+    check_room(state, team)
     created
   })
 
   workers.note_job(team)
   response
+}
+
+// `state` includes the team's new job.
+fn check_room(state: State, team: Str) {
+  if not state.lacks_room_for(team) { return }
+  fail error.with_client_message(
+    error.new(507, "the shared limit is reached", code: "service_full"),
+    "The service is full, so a team can keep only its allowance of 100 jobs, with 100,000 items in all. Delete some jobs.",
+  )
 }
 
 type PageSize = Int where 1 <= it <= 200

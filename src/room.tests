@@ -1,9 +1,9 @@
 import settings
 import tasks
-import server/scenarios { TestClient, becomes_true, kill, start }
+import server/scenarios { TestClient, becomes_true, kill, set_disk_fault, start }
 import ./catalog { Limit }
 import ./main as service
-import ./scenes { case_json, create_team, sign_up }
+import ./scenes { case_json, create_team, new_key, sign_up, submit_case }
 import ./workers
 
 with scenarios
@@ -147,4 +147,73 @@ test "the shared limit counts jobs and items, to the last one" {
       ],
     ),
   )
+}
+
+test "a full service gives the other refusals first, and then names only the allowance" {
+  with_shared_limit(Load { jobs: 0, items: 0 }, () => {
+    (ann, bo) = (sign_up("ann"), sign_up("bo"))
+    team = create_team(ann, "Red")
+    (script, _) = new_key(ann, team)
+    jobs = "{team}/jobs"
+    expect script.post(jobs, zeros(100_000)).status() == 201
+
+    expect bo.post(jobs, zeros(1)).status() == 404
+    expect script.post(jobs, case_json(:no_equal_neighbors, [1, 2])).status() == 422
+    refusal = script.post(jobs, zeros(1))
+    expect refusal.status() == 507
+    expect refusal.body
+      == `{"error":"service_full","message":"The service is full, so a team can keep only its allowance of 100 jobs, with 100,000 items in all. Delete some jobs."}`
+  })
+}
+
+test "a repeat of an accepted case gets its job, and a refused one is tried again" {
+  with_shared_limit(Load { jobs: 0, items: 0 }, () => {
+    ann = sign_up("ann")
+    jobs = "{create_team(ann, "Red")}/jobs"
+    (first, second) =
+      (ann.with_header("idempotency-key", "1"), ann.with_header("idempotency-key", "2"))
+    id = first.post(jobs, zeros(100_000)).text_at("id")
+    expect second.post(jobs, zeros(1)).status() == 507
+    expect first.post(jobs, zeros(100_000)).text_at("id") == id
+
+    expect ann.delete("{jobs}/{id}").status() == 204
+    expect second.post(jobs, zeros(1)).status() == 201
+  })
+}
+
+test "when teams race for the last of the shared room, one gets it, and an allowance is safe" {
+  set_time_limit(120s)
+  with_shared_limit(Load { jobs: 100, items: 200_001 }, () => {
+    ann = sign_up("ann")
+    lists = List.filled_by(3, _ => "{create_team(ann, "A team")}/jobs")
+    for jobs in lists[..2] { expect ann.post(jobs, zeros(100_000)).status() == 201 }
+
+    // The third team's case is empty, so it takes none of the room that the others want.
+    statuses = simulate(only: [], () => {
+      tasks.map_index(3, i => ann.post(lists[i], zeros(if i < 2 { 1 } else { 0 })).status())
+    })
+
+    expect statuses[..2].sorted() == [201, 507] and statuses[2] == 201
+  })
+}
+
+test "jobs that are past the shared limit when they're opened finish, and can be deleted" {
+  with_shared_limit(Load { jobs: 1_000, items: 1_000 }, () => {
+    ann = sign_up("ann")
+    (red, blue) = (create_team(ann, "Red"), create_team(ann, "Blue"))
+    start(["SLICE_ATTEMPTS=1"])
+    set_disk_fault(:slow(100ms))
+    jobs = tasks.map_index(102, _ => submit_case(ann, red, :no_equal_neighbors, [7, 7]))
+    kill()
+    start(["SHARED_JOBS=0", "SHARED_ITEMS=0", "SLICE_ATTEMPTS=200"])
+    expect ann.get(jobs[101]).text_at("status") == "shrinking"
+
+    set_disk_fault(:ok)
+    expect ann.post("{red}/jobs", zeros(0)).status() == 507
+    expect ann.post("{blue}/jobs", zeros(0)).status() == 201
+    for job in jobs {
+      expect becomes_true(1m, () => ann.get(job).json_at("result") == "[0,0]")
+      expect ann.delete(job).status() == 204
+    }
+  })
 }

@@ -184,6 +184,7 @@ fn check_allowance() {
   )
 
   check(fills[99].0 == 1, "the last team gets only its allowance")
+  check(teams[0].answer_to(large) == "409 conflict", "a team's quota comes before the shared limit")
 
   bo = new_team(sign_up("bo"))
   small = bo.submit(neighbors_case([4, 9, 9]))
