@@ -114,9 +114,10 @@ fn submit(caller: SignedIn<Text>, request: Request, team: Str, case: Case) -> Re
       waiting_since: tx.now,
     }
 
+    prove job.search.comes_from(job.submitted)
     id = tx.new_id()
     created = Created(view(id, job)).respond()
-    state.jobs.insert((team, id), Private(team, job))
+    state.add_job(team, id, job)
     check_room(state, team)
     created
   })
@@ -211,7 +212,7 @@ fn delete(caller: SignedIn<Text>, request: Request, team: Str, id: Str) -> Respo
   database.write(request, caller, (state, tx) => {
     access.permit_member_or_key(state, tx, caller, team)
     if not state.jobs.has((team, id)) { fail error.not_found() }
-    state.jobs.remove((team, id))
+    state.remove_job(team, id)
     http.empty(204)
   })
 }

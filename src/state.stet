@@ -35,17 +35,13 @@ pub data Job {
   waiting_since: Moment,  // when it was submitted, or last had a slice
 }
 
-pub data JobIndexes {
-  items: store.Index<Text>,           // each team's total
-  all_items: store.Index<Int>,        // the service's total, under the key 0
-  line: store.Index<(Text, Moment)>,  // each team's unfinished jobs, in the order of their turns
-}
+// `line` has each team's unfinished jobs, in the order that they get their next slices.
+pub data JobIndexes { items: store.Index<Text>, line: store.Index<(Text, Moment)> }
 
 pub JobIndexes is store.Indexes<(Text, Text), Private<Job>> {
   fn add_keys(edit self, key: (Text, Text), stored: Private<Job>) {
     job = stored.read_for_index(@line)
     @items.add_amount(key.0, job.submitted.size)
-    @all_items.add_amount(0, job.submitted.size)
     if not job.search.is_done() { @line.add((key.0, job.waiting_since)) }
   }
 }
@@ -55,6 +51,10 @@ pub type State {
   pub teams: store.Table<Text, Private<Team>> = store.Table(),
   pub seats: store.Table<(Text, Text), Seat, store.InMemory, SeatIndexes> = store.Table(),
   pub jobs: store.Table<(Text, Text), Private<Job>, store.InMemory, JobIndexes> = store.Table(),
+
+  // All teams' submitted items, or none until a job is first added or removed, as in older data. An
+  // index would take memory for each job, which data that's already full doesn't have.
+  pub item_count: Size? = none,
 }
 
 pub State is store.Tables
@@ -74,12 +74,31 @@ pub fn State.members_of(self, team: Str, accounts: Members) -> List<Member> {
   @seats.all().under(team).keys().filter_map(((_, id)) => accounts.get(id))
 }
 
-fn State.load_of(self, team: Str) -> Load {
-  Load { jobs: @jobs.count_under(team), items: @jobs.sum_by(it => it.items, team) }
+fn State.items_of(self, team: Str) -> Size { @jobs.sum_by(it => it.items, team) }
+
+fn State.all_items(self) -> Size {
+  @item_count else as_count(@teams.all().keys().sum(team => i128(@items_of(team))))
 }
 
-fn State.total_load(self) -> Load {
-  Load { jobs: @jobs.size(), items: @jobs.sum_by(it => it.all_items, 0) }
+fn as_count(items: i128) -> Size {
+  Size.of(items) else panic("it counts items that are in memory")
+}
+
+fn State.load_of(self, team: Str) -> Load {
+  Load { jobs: @jobs.count_under(team), items: @items_of(team) }
+}
+
+fn State.total_load(self) -> Load { Load { jobs: @jobs.size(), items: @all_items() } }
+
+pub fn State.add_job(edit self, team: Str, id: Str, take job: Job) {
+  @item_count = as_count(@all_items() + job.submitted.size)
+  @jobs.insert((team, id), Private(team, job))
+}
+
+pub fn State.remove_job(edit self, team: Str, id: Str) {
+  of_other_teams = @all_items() - @items_of(team)
+  @jobs.remove((team, id))
+  @item_count = as_count(of_other_teams + @items_of(team))
 }
 
 // Whether the shared limit rules out the job that the team has just added. It doesn't apply to a
@@ -103,7 +122,9 @@ pub fn State.longest_waiting(self, team: Str, count: Size) -> List<Text> {
 }
 
 pub fn State.remove_team(edit self, edit tx: Tx, team: Str) {
-  State { teams: _, seats: _, jobs: _ } = self  // A new table won't compile until it's listed here.
+  // A new table won't compile until it's listed here.
+  State { teams: _, seats: _, jobs: _, item_count: _ } = self
+  @item_count = as_count(@all_items() - @items_of(team))
   @teams.remove(team)
   _ = @seats.remove_range(:under(team))
   _ = @jobs.remove_range(:under(team))
@@ -125,7 +146,8 @@ pub State is saved_state.Stored {
   // This runs after every change, whoever made it. If a rule is broken, nothing is saved. The rules
   // with a message are quotas, which a request may run into.
   fn rules(before: State, after: State, edit tx: Tx) {
-    State { teams, seats, jobs } = after  // A new table won't compile until it's listed here.
+    // A new table won't compile until it's listed here.
+    State { teams, seats, jobs, item_count } = after
 
     // A row's owner decides who can read it.
     true_owners = teams.all_changes(before.teams, (id, _, row) => (row?.owner else id) == id)
@@ -204,6 +226,15 @@ pub State is saved_state.Stored {
       }),
       message: "A team can keep 10,000 jobs, with 10,000,000 items in all. Delete some.",
     )
+
+    added_items = jobs.total_change(before.jobs, stored => {
+      stored.read(private_rows.read_as(stored.owner))?.submitted.size else 0
+    })
+
+    tx.guard_rule("the count of items adds up", match item_count {
+      some(count) => added_items == count - before.all_items()
+      none => before.item_count is none
+    })
 
     leaves_room = jobs.all_changes(before.jobs, ((team, _), old_job, _) => {
       old_job is not none or not after.lacks_room_for(team)

@@ -233,3 +233,29 @@ test "no job is dropped to make room for another" {
     state.jobs.insert(("red", "new"), new_job("red"))
   })
 }
+
+test "the count of items adds up, even from data that was saved without one" {
+  var older = State {}, tx = saved_state.fake_tx("ann", Moment.epoch())
+  for (team, length) in [("red", 3), ("blue", 40)] {
+    add_team(edit older, team, "ann")
+    older.jobs.insert((team, "job"), new_job(team, length))
+  }
+
+  var counted = copy older
+  counted.item_count = 43
+  for before in [older, copy counted] {
+    var (added, removed, closed) = (copy before, copy before, copy before)
+    added.add_job("red", "new", job_at(step_of([7, 7], 0), [7, 7]))
+    removed.remove_job("red", "job")
+    closed.remove_team(edit tx, "blue")
+    for (after, count) in [(added, 45), (removed, 40), (closed, 3)] {
+      expect after.item_count == some(count)
+      expect is_allowed_from(before, "ann", state => state = copy after)
+    }
+
+    expect not is_allowed_from(before, "ann", state => state.item_count = 42)
+  }
+
+  expect not is_allowed_from(counted, "ann", state => state.jobs.remove(("red", "job")))
+  expect not is_allowed_from(counted, "ann", state => state.item_count = none)
+}
