@@ -24,6 +24,8 @@
   one's message gives the allowance, and says nothing of any other team.
 - Jobs within an allowance count toward the shared limit too. Once the service is past it in either
   jobs or items, no case beyond an allowance is accepted.
+- While memory is nearly full and jobs are still shrinking, a new case waits up to 20 s for them to
+  free some. The longest cases wait first.
 - A team's own jobs take turns too, by the machine's clock. One job uses one worker at a time, so a
   team with several jobs can use more workers than a team with one.
 - A slice that can't be saved is tried again every second, from the last saved step.

@@ -102,6 +102,7 @@ fn Case.if_failing(self) -> FailingCase? {
 
 fn submit(caller: SignedIn<Text>, request: Request, team: Str, case: Case) -> Response {
   checked = case.if_failing()  // Other writers needn't wait for this.
+  if checked is not none { workers.wait_for_memory(case.vector.size) }
   response = database.write(request, caller, (state, tx) => {
     access.permit_member_or_key(state, tx, caller, team)
     failing =

@@ -1,6 +1,7 @@
 // How much teams may keep. Each has a quota, and within that an allowance that's always its own.
 // The rest comes out of a limit that all teams share.
 import runtime
+import serving
 import system
 
 // `items` counts the submitted vectors, so it doesn't change as jobs shrink.
@@ -23,3 +24,7 @@ pub fn shared_limit_for(memory_bytes: Int) -> SharedLimit {
 pub fn shared_limit() -> SharedLimit {
   shared_limit_for(runtime.read(:memory_limit) else system.no_limit)
 }
+
+// The store refuses new data once 75% of the memory is in use. This stops short of that, and by
+// more for a longer case, so that there's room to read and save those that arrive with it.
+pub fn is_memory_short_for(length: Size) -> Bool { serving.lasts_past(72, pages: length / 16) }

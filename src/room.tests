@@ -217,3 +217,22 @@ test "jobs that are past the shared limit when they're opened finish, and can be
     }
   })
 }
+
+test "when memory is short, a case waits only while jobs are shrinking, and at most 20 s" {
+  with_shared_limit(Load { jobs: 0, items: 0 }, () => {
+    ann = sign_up("ann")
+    team = create_team(ann, "Red")
+    is_shrinking = each(false, true)
+    start(["SLICE_ATTEMPTS=1"])
+    if is_shrinking {
+      set_disk_fault(:slow(1s))
+      _ = submit_case(ann, team, :no_equal_neighbors, [7, 7])
+    }
+
+    runtime.simulate_memory_shortage(true)
+    sent_at = Clock.monotonic()
+    expect ann.post("{team}/jobs", zeros(1)).text_at("error") == "memory"
+    waited = Clock.monotonic() - sent_at
+    expect if is_shrinking { 20s <= waited < 25s } else { waited < 1s }
+  })
+}

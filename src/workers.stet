@@ -14,6 +14,7 @@ import server/rules
 import server/saved_state { Tx }
 import server/work_queue
 import ./access
+import ./room
 import ./roster { Teams }
 import ./search { Progress, Search, SliceSize }
 import ./state { database, Job, State }
@@ -30,6 +31,7 @@ pub fn pool_from_settings() -> Pool {
 // A save whose outcome was unknown can add a job with no `note_job`, so the store is also polled.
 const poll_interval = 5s
 const retry_delay = 1s
+const max_wait_for_memory = 20s  // A request has 30 s in all.
 const queue_capacity = 100_000
 
 data Slice { team: Text, job_id: Text }
@@ -38,6 +40,17 @@ locked port Slices = work_queue.Queue<Slice, ()>
 
 // Call this after saving a new job.
 pub fn note_job(team: Str) { Teams.add(team) }
+
+// A job holds its vector twice until it has shrunk, so a backlog can fill memory that the shared
+// limit leaves for allowances. This gives the workers time to free it, before a case is saved.
+pub fn wait_for_memory(length: Size) {
+  give_up_at = Clock.monotonic() + max_wait_for_memory
+  while room.is_memory_short_for(length)
+      and database.state().next_waiting_team(after: none) is not none
+      and Clock.monotonic() < give_up_at {
+    if tasks.sleep(20ms) is not :woke { return }
+  }
+}
 
 // Runs until it's canceled.
 pub fn run(pool: Pool) {
