@@ -1,0 +1,112 @@
+// Helpers for the scripts, which start the built server and call it as its users would.
+import exec
+import json { Json }
+import settings
+import tasks
+import unix
+import web
+
+data Joined is Json { token: Text }
+data Made is Json { id: Text }
+data Key is Json { key: Text }
+pub data Job is Json { id: Text, steps: Int, attempts: Int, result: List<Int>? }
+data Jobs is Json { jobs: List<Job> }
+data Refusal is Json { error: Text }
+
+pub const longest = 100_000
+
+// Starts the server, and waits until it says that it's ready.
+pub fn start(variables: List<exec.EnvVar> = []) -> exec.Child {
+  program = settings.program("PROGRAM") else panic("PROGRAM isn't set")
+  options = exec.Start {
+    output: :pipe,
+    error: :inherit,
+    settings: variables,
+    overrides: exec.any_environment(),
+  }
+
+  :started(server) = exec.start(program, options) else panic("the server didn't start")
+  if Exec.stream(server, :output)?.next() is none { panic("the server didn't start") }
+  server
+}
+
+pub fn stop(server: exec.Child) {
+  // On Windows, :term is a kill.
+  stopped = exec.stop(server, :term, 10s)
+  check(stopped is :exited(0) or Process.system() is :windows, "the server stops cleanly")
+}
+
+// A team's CI script.
+pub data Script { api: web.Client, team: Text }
+
+pub fn sign_up(name: Str) -> web.Client {
+  url = settings.url("URL") else panic("URL isn't set")
+  var api = web.Client { site: web.site(url) }
+  login = json.object().put("name", name).put("password", "a long password").finish()
+  api.auth = web.bearer_from_secret(api.post_json<Joined>("/join", login).token, url)
+  api
+}
+
+pub fn new_team(founder: web.Client) -> Script {
+  url = settings.url("URL") else panic("URL isn't set")
+  team = founder.post_json<Made>("/teams", `{"name":"A team"}`).id
+  key = founder.post_json<Key>("/teams/{team}/keys", `{"label":"ci"}`).key
+  Script { api: web.Client { site: web.site(url), auth: web.bearer_from_secret(key, url) }, team }
+}
+
+pub fn case_json(property: Str, vector: List<Int>) -> Text {
+  "\{\"property\":{property},\"vector\":{json.encode(vector)}}"
+}
+
+pub fn Script.submit(self, case: Str) -> Text {
+  @api.post_json<Made>("/teams/{@team}/jobs", case).id
+}
+
+// Returns "201", or a refusal's status and code, as in "409 conflict".
+pub fn Script.answer_to(self, case: Str) -> Text {
+  request = web.Request { method: "POST", body: :json(case) }
+  :response(reply) = @api.send("/teams/{@team}/jobs", request) else panic("there was no reply")
+  if reply.status == 201 {
+    "201"
+  } else {
+    "{reply.status} {json.decode<Refusal>(reply.body).error}"
+  }
+}
+
+// Submits the case until it's refused, and returns how often it was accepted, and the refusal.
+pub fn Script.fill(self, case: Str) -> (Int, Text) {
+  var accepted = 0
+  loop {
+    answer = @answer_to(case)
+    if answer != "201" { return (accepted, answer) }
+    accepted += 1
+  }
+}
+
+pub fn Script.job(self, id: Str) -> Job { @api.get_json<Job>("/teams/{@team}/jobs/{id}") }
+
+pub fn Script.finished(self, id: Str) -> Job {
+  for _ in 0..6_000 {
+    job = @job(id)
+    if job.result is not none { return job }
+    _ = tasks.sleep(10ms)
+  }
+
+  panic("a job didn't finish")
+}
+
+pub fn deletes(api: web.Client, path: Url) -> Bool {
+  api.send(path, web.Request { method: "DELETE" }).status() == some(204)
+}
+
+pub fn check(holds: Bool, what: Literal) {
+  if not holds { panic("it isn't true that {what}") }
+}
+
+pub fn Script.newest_jobs(self) -> List<Job> {
+  @api.get_json<Jobs>("/teams/{@team}/jobs?limit=200").jobs
+}
+
+pub fn neighbors_case(vector: List<Int>) -> Text {
+  case_json(`{"name":"no_equal_neighbors"}`, vector)
+}
