@@ -76,6 +76,33 @@ fn check_room_for_101(variables: List<exec.EnvVar>, flood_length: Size, cases_ea
   stop(server)
 }
 
+// Enough accounts fill the memory, as one could before there was a shared limit.
+fn check_full_memory() {
+  server = start([
+    exec.EnvVar { name: "DATA", value: "full" },
+    exec.EnvVar { name: "STET_MEMORY", value: "256M" },
+  ])
+
+  bo = new_team(sign_up("bo"))
+  founders = List.filled_by(3, i => sign_up("founder-{i}"))
+  teams = List.filled_by(300, i => new_team(founders[i / 100]))
+
+  // Shorter cases fill the gaps that longer ones leave.
+  var next = 0
+  for case in [sevens(10_000), sevens(1_000), sevens(200)] {
+    while teams[next].fill(case).1 == "507 service_full" { next += 1 }
+  }
+
+  for _ in 0..100 {
+    check(bo.answer_to(neighbors_case([4, 9, 9])) == "201", "a short case fits in a full service")
+  }
+
+  check_all_finish(bo, 100)
+
+  check(deletes(founders[0], "/teams/{teams[0].team}"), "a team can be deleted from a full service")
+  stop(server)
+}
+
 fn check_all_finish(script: Script, count: Int) {
   jobs = script.newest_jobs()
   check(jobs.size == count, "no accepted case is dropped")
@@ -86,6 +113,7 @@ fn check_all_finish(script: Script, count: Int) {
 
 fn main() {
   check_allowance()
+  check_full_memory()
 
   // These reach the limits on jobs and on items together.
   check_room_for_101([exec.EnvVar { name: "DATA", value: "many" }], 400, 100)
