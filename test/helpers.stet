@@ -64,8 +64,10 @@ pub fn Script.submit(self, case: Str) -> Text {
 
 // Returns "201", or a refusal's status and code, as in "409 conflict".
 pub fn Script.answer_to(self, case: Str) -> Text {
-  request = web.Request { method: "POST", body: :json(case) }
-  :response(reply) = @api.send("/teams/{@team}/jobs", request) else panic("there was no reply")
+  // A case may wait for 20 s if memory is short.
+  request = web.Request { method: "POST", body: :json(case), timeout: 30s }
+  sent = @api.send("/teams/{@team}/jobs", request)
+  :response(reply) = sent else panic("there was no reply: {sent}")
   if reply.status == 201 {
     "201"
   } else {
@@ -110,3 +112,5 @@ pub fn Script.newest_jobs(self) -> List<Job> {
 pub fn neighbors_case(vector: List<Int>) -> Text {
   case_json(`{"name":"no_equal_neighbors"}`, vector)
 }
+
+pub fn sevens(count: Size) -> Text { neighbors_case(List.filled(count, 7)) }

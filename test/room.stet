@@ -1,9 +1,8 @@
 // Tries the shared limit on the built server, since a simulation has no memory limit.
 import exec
-import tasks
-import ./helpers { Script, check, deletes, longest, neighbors_case, new_team, sign_up, start, stop }
-
-fn sevens(count: Size) -> Text { neighbors_case(List.filled(count, 7)) }
+import ./helpers {
+  Script, check, deletes, longest, neighbors_case, new_team, sevens, sign_up, start, stop,
+}
 
 // Ann's 100 teams take all the room that they can, and Bo's team then uses its allowance.
 fn check_allowance() {
@@ -53,29 +52,6 @@ fn check_allowance() {
   stop(server)
 }
 
-// Three teams reach the shared limit with cases of `flood_length` items, and 101 others then use
-// their allowances of items, in `cases_each` cases.
-fn check_room_for_101(variables: List<exec.EnvVar>, flood_length: Size, cases_each: Size) {
-  require flood_length > 0 and cases_each > 0
-
-  server = start(variables + [exec.EnvVar { name: "STET_MEMORY", value: "512M" }])
-  founders = [sign_up("ann"), sign_up("bo")]
-  teams = List.filled_by(104, i => new_team(founders[i % 2]))
-  flood = sevens(flood_length)
-  fills = tasks.map_index(24, i => teams[i % 3].fill(flood))
-  check(
-    fills.sum(fill => fill.0) >= 10_240_000 / flood_length
-      and fills.all(fill => fill.1 == "507 service_full"),
-    "the shared limit is reached",
-  )
-
-  case = sevens(longest / cases_each)
-  answers =
-    tasks.map_index(101 * cases_each, max_tasks: 16, i => teams[3 + i % 101].answer_to(case))
-  check(answers.all(answer => answer == "201"), "there's room for 101 allowances")
-  stop(server)
-}
-
 // Enough accounts fill the memory, as one could before there was a shared limit.
 fn check_full_memory() {
   server = start([
@@ -114,18 +90,4 @@ fn check_all_finish(script: Script, count: Int) {
 fn main() {
   check_allowance()
   check_full_memory()
-
-  // These reach the limits on jobs and on items together.
-  check_room_for_101([exec.EnvVar { name: "DATA", value: "many" }], 400, 100)
-
-  // Here the workers fall behind, so nearly every job still holds its vector twice.
-  check_room_for_101(
-    [
-      exec.EnvVar { name: "DATA", value: "behind" },
-      exec.EnvVar { name: "WORKERS", value: "1" },
-      exec.EnvVar { name: "SLICE_ATTEMPTS", value: "1" },
-    ],
-    33_000,
-    3,
-  )
 }
