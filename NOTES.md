@@ -26,6 +26,8 @@
   jobs or items, no case beyond an allowance is accepted.
 - While memory is nearly full and jobs are still shrinking, a new case waits up to 20 s for them to
   free some. The longest cases wait first.
+- If the memory is full anyway, cases of a few items are still accepted, until they have
+  taken another 1% of it.
 - A team's own jobs take turns too, by the machine's clock. One job uses one worker at a time, so a
   team with several jobs can use more workers than a team with one.
 - A slice that can't be saved is tried again every second, from the last saved step.

@@ -10,6 +10,7 @@ import server/private_rows { Private }
 import server/verbs { Verbs }
 import ./access
 import ./catalog { Property }
+import ./room
 import ./search { Search, ends_as_its_run_does, run_to_end }
 import ./state { database, Job, Label, State, Vector }
 import ./workers
@@ -103,6 +104,7 @@ fn Case.if_failing(self) -> FailingCase? {
 fn submit(caller: SignedIn<Text>, request: Request, team: Str, case: Case) -> Response {
   checked = case.if_failing()  // Other writers needn't wait for this.
   if checked is not none { workers.wait_for_memory(case.vector.size) }
+  may_use_reserve = room.may_use_reserve()
   response = database.write(request, caller, (state, tx) => {
     access.permit_member_or_key(state, tx, caller, team)
     failing =
@@ -120,6 +122,7 @@ fn submit(caller: SignedIn<Text>, request: Request, team: Str, case: Case) -> Re
     created = Created(view(id, job)).respond()
     state.add_job(team, id, job)
     check_room(state, team)
+    if may_use_reserve { tx.allow_when_full() }
     created
   })
 

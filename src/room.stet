@@ -28,3 +28,10 @@ pub fn shared_limit() -> SharedLimit {
 // The store refuses new data once 75% of the memory is in use. This stops short of that, and by
 // more for a longer case, so that there's room to read and save those that arrive with it.
 pub fn is_memory_short_for(length: Size) -> Bool { serving.lasts_past(72, pages: length / 16) }
+
+// From 75% to 77% of the memory is the store's reserve for small changes. Short cases may have the
+// first half, which leaves the rest for logins. This is false with memory to spare, so that they
+// don't use up a full disk's reserve.
+pub fn may_use_reserve() -> Bool {
+  serving.lasts_past(74, pages: 0) and not serving.lasts_past(76, pages: 0)
+}
