@@ -81,6 +81,7 @@ With 512 MB, one team alone can reach its quota, and with the shared limit reach
 101 teams' whole allowances. An account can be in 100 teams, so one account can't lock another out.
 With less memory, that may not hold. **Enough accounts could still fill the memory** with their
 allowances, and cases then get 507 `memory` or 503 until jobs are deleted or `STET_MEMORY` is raised.
+Data from before the shared limit may have filled it already, and then only cases of a few items fit.
 
 ## What's proved
 
@@ -123,6 +124,12 @@ to disk, loading them and writing JSON are only tested. So is that the workers g
   that team's jobs, but its order and paging are only tested. This trusts each handler to pass on
   the real caller, and says nothing of timing or of other routes.
 
+**The shared limit,** for every route and worker:
+
+- No job is added without passing the test of the allowance and the shared limit (`lacks_room_for`).
+  That this test gives the right answer is only tested, and so is that a case which fits is accepted.
+- No change both adds a job and removes one, so saving a case never drops another.
+
 ## What's tested, or checked as it runs
 
 - **Saving and loading.** Every step of extreme cases of each property, and generated steps, come
@@ -133,9 +140,12 @@ to disk, loading them and writing JSON are only tested. So is that the workers g
   1,000 of another team's finishes before the newest 200 of those are half done, and one behind 600
   other teams gets turns while they're still going. test/run.stet also sends it the longest vectors,
   and kills it.
+- **Room.** Generated submissions, deletions and restarts get the answers that a plain count gives.
+  On the built server with 512 MB, a team uses its allowance after another account's 100 teams take
+  all they can, and 101 teams use theirs with the shared limit reached, even if the workers fall behind.
 - **Access.** No route shows or changes another team's data, or tells an outsider that a case was
-  submitted. Only members make, list and revoke keys, and revoked keys and removed members lose
-  access.
-- **Checked on every change:** the quotas, and that nobody leaves a team to deleted accounts. Those
-  aren't proved. The proved rules on saved data are checked too, except that a step is on its job's
-  own run, which would mean running each slice twice.
+  submitted, except that 507 `service_full` shows when all teams together have reached the limit. Only
+  members make, list and revoke keys, and revoked keys and removed members lose access.
+- **Checked on every change:** the quotas, that the count of all teams' items adds up, and that nobody
+  leaves a team to deleted accounts. Those aren't proved. The proved rules on saved data are checked
+  too, except that a step is on its job's own run, which would mean running each slice twice.
