@@ -63,19 +63,23 @@ fn check_full_memory() {
   founders = List.filled_by(3, i => sign_up("founder-{i}"))
   teams = List.filled_by(300, i => new_team(founders[i / 100]))
 
-  // Shorter cases fill the gaps that longer ones leave.
-  var next = 0
-  for case in [sevens(10_000), sevens(1_000), sevens(200)] {
-    while teams[next].fill(case).1 == "507 service_full" { next += 1 }
-  }
+  // The first team takes the whole shared limit, and the others their allowances.
+  (long, medium) = (sevens(10_000), sevens(1_000))
+  _ = teams[0].fill(medium)
+  var next = 1
+  while teams[next].fill(long).1 == "507 service_full" { next += 1 }
 
   for _ in 0..100 {
+    // This takes any memory that has come free, with cases too long for the store's reserve.
+    while teams[next].fill(medium).1 == "507 service_full" { next += 1 }
     check(bo.answer_to(neighbors_case([4, 9, 9])) == "201", "a short case fits in a full service")
   }
 
   check_all_finish(bo, 100)
 
-  check(deletes(founders[0], "/teams/{teams[0].team}"), "a team can be deleted from a full service")
+  job = teams[0].newest_jobs()[0].id
+  check(deletes(teams[0].api, "/teams/{teams[0].team}/jobs/{job}"), "a job can still be deleted")
+  check(deletes(founders[0], "/teams/{teams[1].team}"), "a team can be deleted from a full service")
   stop(server)
 }
 
