@@ -26,8 +26,8 @@
   jobs or items, no case beyond an allowance is accepted.
 - While memory is nearly full and jobs are still shrinking, a new case waits up to 20 s for them to
   free some. The longest cases wait first.
-- If the memory is full anyway, cases of a few items are still accepted, until they have
-  taken another 1% of it.
+- If the memory is full anyway, cases of a few items are still accepted, until they have taken another
+  1% of it.
 - A team's own jobs take turns too, by the machine's clock. One job uses one worker at a time, so a
   team with several jobs can use more workers than a team with one.
 - A slice that can't be saved is tried again every second, from the last saved step.
@@ -35,7 +35,8 @@
 - All of a team's members have the same rights. A member who knows your id can add you without your
   agreement, and you can leave. A team can have 1,000 members and 100 keys, and a member can be in
   100 teams, including those that others put them in.
-- Deleting a team is one change, so at its full quota other writers may wait for about 0.3 s.
+- Deleting a team is one change, so at its full quota other writers may wait for about 0.3 s. With
+  the memory full, deleting one that has thousands of jobs may get 507 until some have been deleted.
 - A team's last member can't leave it (409 `last_member`), and a deleted account doesn't count as
   another. If they delete their account, the team is deleted with its jobs and keys. That's done in
   the background, and its keys work until then.
