@@ -5,18 +5,31 @@
 2. Each step makes my vector smaller: shorter, or as long with lexicographically smaller absolute
    values. If it can't shrink, I get it back unchanged.
 3. However my job is sliced, moved or restarted, I get the vector that one uninterrupted run gives.
-4. A case that was accepted is never lost, and ends with the smallest vector that fails.
+4. A case that was accepted is never lost. No shorter vector that my limits allow fails the
+   property, and without `only_submitted` no smaller one does.
 5. Another team's flood of cases doesn't hold up mine.
 6. Only my team's members and its live keys can see, submit or delete its jobs.
-7. My job's label and submission time never change.
+7. My job's label, limits and submission time never change.
 8. However much another account's teams keep, my team can still use its allowance.
 9. A case that was accepted is never dropped to make room.
+10. My result, and every smallest vector so far, keeps the limits that I gave.
+11. With `only_submitted`, the result is exactly my submitted items at `positions`.
 
 ## Other rules
 - Items are 64-bit signed integers, and sums are exact.
 - "Sorted after insertion" means that `value` goes in before the first larger item, and the whole
   vector then has to be in order.
-- A result may hold numbers that weren't submitted: `[60, 60]` with a bound of 100 becomes `[100]`.
+- Without `only_submitted`, a result may hold numbers that weren't submitted: `[60, 60]` with a bound
+  of 100 becomes `[100]`.
+- A job with limits goes straight to its result, in one attempt and at most one step. But limits that
+  rule nothing out, such as `{}` or a `min_length` of 0, give the `steps` and `attempts` of no limits.
+- A job shows just the fields of `limits` that it was given, or null if it had no `limits`. A null in
+  a case's `limits`, or in its place, counts as left out.
+- A vector that breaks its own limits is refused with 422 `outside_limits`, after an outsider's 404
+  and before `does_not_fail`, 409 and 507. Its message says that it's too short, or else gives the
+  position of the first item out of range. Malformed limits get 400 before any of those.
+- Only results count toward a page's 100,000 items, and not `positions`.
+- On an idle service with the default settings, any job finishes within 10 seconds.
 - A vector for which the property holds is refused with 422 `does_not_fail`, and no job is made.
 - A vector can have 100,000 items. A team can keep 10,000 jobs with 10,000,000 submitted items in
   all, and gets 409 past that. Jobs stay until they're deleted.
