@@ -1,0 +1,71 @@
+import ./catalog { Insertion, Limit }
+
+const lowest = Int.min_value()
+const highest = Int.max_value()
+const sorted = Property.sorted_after_insertion(Insertion { value: 4 })
+
+fn sum_under(bound: Int) -> Property { :sum_under_bound(Limit { bound }) }
+
+fn solved(property: Property, limits: Limits, vector: [Int]) -> List<Int> {
+  expect not property.holds_for(vector) and limits.first_breach(vector) is none
+  outline = solve(property, limits, vector)
+  result = outline.vector(vector)
+  expect outline.length == result.size
+  result
+}
+
+test "a sum is reached with the last items" {
+  limits = Limits { min_item: 1, max_item: 40 }
+  expect solved(sum_under(100), limits, [30, 25, 40, 12, 33]) == [20, 40, 40]
+  expect solved(sum_under(100), Limits { ..limits, min_length: 5 }, [30, 25, 40, 12, 33])
+    == [1, 1, 18, 40, 40]
+}
+
+test "a pair at fault comes as late as it can" {
+  expect solved(sorted, Limits { min_length: 3, min_item: 1, max_item: 9 }, [2, 5, 9, 7, 8])
+    == [1, 2, 1]
+  expect solved(sorted, Limits { max_item: -3 }, [-4, -8, -5]) == [-3, -4]
+  expect solved(:no_equal_neighbors, Limits { min_length: 3, min_item: 5 }, [6, 9, 9, 7])
+    == [5, 5, 5]
+}
+
+test "extreme limits are like any others" {
+  (top, bottom) = (Limits { min_item: highest - 1 }, Limits { max_item: lowest + 1 })
+  expect solved(sorted, top, [highest, highest, highest - 1]) == [highest, highest - 1]
+  expect solved(sorted, bottom, [lowest + 1, lowest, lowest]) == [lowest + 1, lowest]
+  expect solved(sum_under(highest), top, [highest - 1, highest - 1]) == [highest]
+  expect solved(sum_under(lowest), Limits { ..bottom, min_length: 1 }, [lowest]) == [lowest + 1]
+  expect solved(sum_under(lowest), Limits { ..top, min_length: 2 }, [highest, highest])
+    == [highest - 1, highest - 1]
+  expect solved(sum_under(highest), Limits { min_length: 3 }, [highest, lowest, highest, highest])
+    == [0, 0, highest]
+}
+
+// Every vector of up to four items in that range.
+fn vectors_within(low: Int, high: Int) -> List<List<Int>> {
+  var all: List<List<Int>> = [[]], at = 0
+  while all[at].size < 4 {
+    for item in low..=high { all.push(all[at] + [item]) }
+    at += 1
+  }
+
+  all
+}
+
+fn small_properties() -> List<Property> {
+  [sorted, Property.no_equal_neighbors] + List.filled_by(19, i => sum_under(i - 9))
+}
+
+// This says the order another way than order.stet does.
+fn rank(vector: [Int]) -> (Int, List<Int>) { (vector.size, vector.map(n => n.abs())) }
+
+test "the result is the one that a search by brute force finds" {
+  (low, width, min_length) = (each(-3..=2), each(0..=3), each(0..=4))
+  limits = Limits { min_length, min_item: low, max_item: low + width }
+  allowed = vectors_within(low, low + width).filter(vector => vector.size >= min_length)
+  for property in small_properties() {
+    failing = allowed.filter(vector => not property.holds_for(vector))
+    smallest = failing.min_by(vector => rank(vector)) else continue
+    for vector in failing { expect solved(property, limits, vector) == smallest }
+  }
+}
