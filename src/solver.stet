@@ -4,16 +4,24 @@ import ./catalog { Property, breaks }
 import ./limits { Limits, keeps }
 import ./outlines { Length, Outline, Pattern }
 
-// The smallest vector that fails the property and keeps the limits, as `submitted` does.
 pub fn solve(property: Property, limits: Limits, submitted: [Int]) -> Outline {
   proved require breaks(submitted, property) and keeps(submitted, limits)
 
-  // It takes two items to be equal, or out of order.
-  with_pair = max(limits.shortest(), 2)
+  if limits.only_removes() {
+    fewest_submitted(property, limits, submitted)
+  } else {
+    smallest_made_up(property, limits)
+  }
+}
+
+// It takes two items to be equal, or out of order.
+fn length_with_pair(limits: Limits) -> Length { max(limits.shortest(), 2) }
+
+fn smallest_made_up(property: Property, limits: Limits) -> Outline {
   match property {
-    :sorted_after_insertion(_) => smallest_unsorted(limits, with_pair)
+    :sorted_after_insertion(_) => smallest_unsorted(limits, length_with_pair(limits))
     :sum_under_bound(limit) => smallest_reaching(limit.bound, limits)
-    :no_equal_neighbors => repeated(nearest_zero(limits), with_pair)
+    :no_equal_neighbors => repeated(nearest_zero(limits), length_with_pair(limits))
   }
 }
 
@@ -47,4 +55,32 @@ fn smallest_reaching(bound: Int, limits: Limits) -> Outline {
   turn = length - 1 - Int((missing - 1) / raise)
   at_turn = small + 1 + Int((missing - 1) % raise)
   Outline { length, items: :made_up(Pattern { before: small, turn, at_turn, after: large }) }
+}
+
+fn fewest_submitted(property: Property, limits: Limits, submitted: [Int]) -> Outline {
+  if property is :sum_under_bound(limit) { return largest_reaching(limit.bound, limits, submitted) }
+
+  // The other properties fail at a pair of neighbors. The earliest stretch with one ends at the
+  // first pair, unless that's too near the start.
+  length = length_with_pair(limits)
+  for end in 2..=submitted.size {
+    if not property.holds_for(submitted[end - 2..end]) {
+      return Outline { length, items: :stretch(max(end - length, 0)) }
+    }
+  }
+
+  panic("the submitted vector fails")
+}
+
+fn largest_reaching(bound: Int, limits: Limits, submitted: [Int]) -> Outline {
+  if bound <= 0 and limits.shortest() == 0 { return Outline { length: 0, items: :stretch(0) } }
+  var sum: i128 = 0
+  for at, item in submitted.sorted().reversed() {
+    sum += item
+    if sum >= bound and at + 1 >= limits.shortest() {
+      return Outline { length: at + 1, items: :largest(item) }
+    }
+  }
+
+  panic("the submitted vector fails")
 }

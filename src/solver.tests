@@ -1,4 +1,5 @@
 import ./catalog { Insertion, Limit }
+import ./limits { MinLength }
 
 const lowest = Int.min_value()
 const highest = Int.max_value()
@@ -68,4 +69,72 @@ test "the result is the one that a search by brute force finds" {
     smallest = failing.min_by(vector => rank(vector)) else continue
     for vector in failing { expect solved(property, limits, vector) == smallest }
   }
+}
+
+// The result with `only_submitted`, and its positions.
+fn picked(property: Property, min_length: MinLength, vector: [Int]) -> (List<Int>, List<Int>) {
+  limits = Limits { min_length, only_submitted: true }
+  positions = solve(property, limits, vector).positions(vector) else panic("they were submitted")
+  (solved(property, limits, vector), positions)
+}
+
+test "a stretch shows a fault that was really there" {
+  expect picked(:no_equal_neighbors, 0, [3, 1, 3, 8, 8, 2, 2]) == ([8, 8], [3, 4])
+  expect picked(:no_equal_neighbors, 3, [3, 1, 3, 8, 8, 2, 2]) == ([3, 8, 8], [2, 3, 4])
+  expect picked(sorted, 0, [2, 5, 9, 7, 8, 1]) == ([9, 7], [2, 3])
+}
+
+test "a sum keeps its largest items, and the earliest of equal ones" {
+  expect picked(sum_under(100), 0, [60, 60, 3, 100]) == ([100], [3])
+  expect picked(sum_under(100), 0, [45, 60, -7, 45, 3]) == ([45, 60], [0, 1])
+  expect picked(sum_under(100), 4, [45, 60, -7, 45, 3]) == ([45, 60, 45, 3], [0, 1, 3, 4])
+  expect picked(sum_under(0), 0, [5, -2]) == ([], [])
+  expect picked(sum_under(lowest), 3, [lowest, highest, lowest, highest])
+    == ([lowest, highest, highest], [0, 1, 3])
+}
+
+// Every increasing list of positions in a vector of that length.
+fn all_picks(length: Size) -> List<List<Int>> {
+  var picks: List<List<Int>> = [[]]
+  for at in 0..length { picks += picks.map(pick => pick + [at]) }
+  picks
+}
+
+fn items_of(pick: [Int], vector: [Int]) -> List<Int> { pick.map(at => vector[at]) }
+
+// The ticket's rule, by trying every way to remove items.
+fn picked_by_brute_force(property: Property, min_length: Int, vector: [Int]) -> List<Int>? {
+  failing = all_picks(vector.size).filter(pick => {
+    pick.size >= min_length and not property.holds_for(items_of(pick, vector))
+  })
+
+  fewest = try failing.map(pick => pick.size).min()
+  shortest = failing.filter(pick => pick.size == fewest)
+  if property is :sum_under_bound(_) {
+    return shortest.min_by(pick => (-catalog.exact_sum(items_of(pick, vector)), pick[..]))
+  }
+
+  shortest.filter(pick => pick[fewest - 1] - pick[0] == fewest - 1).min_by(pick => pick[0])
+}
+
+fn expect_picked_by_the_rule(property: Property, min_length: MinLength, vector: [Int]) {
+  if property.holds_for(vector) or vector.size < min_length { return }
+  pick = picked_by_brute_force(property, min_length, vector) else panic("the whole vector fails")
+  expect picked(property, min_length, vector) == (items_of(pick, vector), pick)
+}
+
+test "the submitted items that are kept are those that a search by brute force finds" {
+  (property, min_length) = (each(small_properties()), each(0..=4))
+  for vector in vectors_within(-2, 2) { expect_picked_by_the_rule(property, min_length, vector) }
+}
+
+type Few = Int where 0 <= it <= 9
+type ShortVector = List<Int> where it.size <= 9
+
+test "they are too in longer vectors of any numbers" (
+  property: Property,
+  min_length: Few,
+  vector: ShortVector,
+) {
+  expect_picked_by_the_rule(property, min_length, vector)
 }
