@@ -50,7 +50,9 @@ JobView is Json { writes_null = true }
 fn view(id: Str, job: Job) -> JobView {
   // A vector that may still shrink is never given as the result.
   claim if result.result is some(vector) {
-    job.search.is_done() and vector == job.search.vector and catalog.breaks(vector, result.property)
+    job.search.is_done()
+      and vector == job.search.smallest_so_far(job.submitted)
+      and if job.search.outline is none { catalog.breaks(vector, result.property) }
   }
 
   claim result.label == job.label and result.submitted_at == job.submitted_at
@@ -61,9 +63,11 @@ fn view(id: Str, job: Job) -> JobView {
   // State.rules proves that every saved job comes from the vector that was submitted.
   claim if job.search.comes_from(job.submitted)
       and result.result is some(vector)
-      and Search.start(result.property, job.submitted) returns some(start)
+      and Search.start(result.property, job.submitted, job.search.limits) returns some(start)
       and run_to_end(start) returns whole {
-    vector == whole.vector and result.steps == whole.steps and result.attempts == whole.attempts
+    vector == whole.smallest_so_far(job.submitted)
+      and result.steps == whole.steps
+      and result.attempts == whole.attempts
   }
 
   search = job.search
@@ -80,7 +84,7 @@ fn view(id: Str, job: Job) -> JobView {
     status: if search.is_done() { :done } else { :shrinking },
     steps: search.steps,
     attempts: search.attempts,
-    result: if search.is_done() { some(search.vector) } else { none },
+    result: if search.is_done() { some(search.smallest_so_far(job.submitted)) } else { none },
   }
 }
 
@@ -203,13 +207,13 @@ fn vectors_of(
   claim if succeeds {
     state.job(team, id) is some(job)
       and result.submitted == job.submitted
-      and result.smallest_so_far == job.search.vector
+      and result.smallest_so_far == job.search.smallest_so_far(job.submitted)
   }
 
   viewer = access.as_member_or_key(state, accounts, caller, team)
   stored = error.found(state.jobs.get((team, id)))
   job = viewer.open(stored)
-  Vectors { submitted: job.submitted, smallest_so_far: job.search.vector }
+  Vectors { submitted: job.submitted, smallest_so_far: job.search.smallest_so_far(job.submitted) }
 }
 
 fn delete(caller: SignedIn<Text>, request: Request, team: Str, id: Str) -> Response {

@@ -20,6 +20,10 @@ pub fn Limits.lowest(self) -> Int { @min_item else Int.min_value() }
 pub fn Limits.highest(self) -> Int { @max_item else Int.max_value() }
 pub fn Limits.only_removes(self) -> Bool { @only_submitted else false }
 
+pub fn Limits.rules_out_any(self) -> Bool {
+  @shortest() > 0 or @lowest() > Int.min_value() or @highest() < Int.max_value() or @only_removes()
+}
+
 // What it means for a vector to keep the limits on its length and its items. The claims about
 // results use this, and not the code around it.
 pub spec fn keeps(vector: [Int], limits: Limits) -> Bool {

@@ -5,6 +5,7 @@ import server/private_rows { Private }
 import server/rules
 import server/saved_state
 import server/store
+import ./limits { Limits }
 import ./scenes { extreme_cases }
 import ./search { Search }
 import ./state { Job }
@@ -54,7 +55,14 @@ fn expect_loaded_as_saved(steps: [Search], submitted: List<Int>) {
 
 test "every step of each property's extreme cases loads as it was saved" {
   (property, vector) = each(extreme_cases)
-  var steps: List<Search> = [Search.start(property, vector) else panic("the test's vector fails")]
+  limits = each<Limits?>(
+    none,
+    Limits { min_length: 3, min_item: vector.min(), max_item: vector.max() },
+    Limits { only_submitted: true },
+  )
+
+  start = Search.start(property, vector, limits) else panic("the test's vector fails")
+  var steps: List<Search> = [start]
   while search.advance(steps[steps.size - 1], 1) is some(progress) { steps.push(progress.reached) }
   expect_loaded_as_saved(steps, vector)
 }

@@ -1,5 +1,6 @@
 // The search for the smallest failing vector. It tries one move at a time, in rounds, and keeps
 // each one after which the vector still fails. It ends after a round in which it kept none.
+// With limits, it has only one attempt, which goes straight to the result.
 //
 // A Search holds all that decides what happens next, and nothing here uses a clock or a random
 // number. That's what lets a saved one go on exactly as it would have.
@@ -7,32 +8,47 @@ part proofs/ending, proofs/resuming, proofs/saving, proofs/smallest
 
 import server/store
 import ./catalog { Property, breaks }
+import ./limits { Limits, keeps }
 import ./moves { Move }
 import ./order { is_smaller }
+import ./outlines { Outline }
+import ./solver
 
 pub type Search {
   pub readonly property: Property,
-  pub readonly vector: List<Int>,   // the smallest failing vector so far
+  pub readonly limits: Limits? = none,
+  pub readonly vector: List<Int>,  // the smallest failing vector so far, until there's an outline
+  pub readonly outline: Outline? = none,  // the result of a search with limits
   pub readonly attempts: Size = 0,  // how many moves have been tried
-  pub readonly steps: Size = 0,     // how many of those were kept
-  next_move: Move?,                 // none once the search is done
+  pub readonly steps: Size = 0,  // how many of those were kept
+  next_move: Move?,  // none once the search is done
   has_shrunk_in_round: Bool = false,
 }
-  claim breaks(@vector, @property)
+  claim if @outline is none { breaks(@vector, @property) }
+  claim if @outline is none and @limits is some(limits) { keeps(@vector, limits) }
+  claim if @outline is not none { @next_move is none }
 
 pub Search is store.Row
 
-// Returns none if the vector doesn't fail the property.
-pub fn Search.start(property: Property, take vector: List<Int>) -> Search? {
-  claim (result is not none) == breaks(old vector, property)
-  claim if result is some(search) { search.property == property and search.vector == old vector }
+// Returns none if the vector doesn't fail the property, or doesn't keep the limits.
+pub fn Search.start(property: Property, take vector: List<Int>, limits: Limits? = none) -> Search? {
+  claim (result is not none)
+    == (breaks(old vector, property) and if limits is some(given) { keeps(old vector, given) })
+  claim if result is some(search) { search.property == property and search.limits == limits }
   claim if result is some(search) { search.is_start_of(old vector) }
 
-  if property.holds_for(vector) { return none }
-  Search { property, next_move: moves.first_move(vector.size), vector }
+  if limits?.first_breach(vector) is not none or property.holds_for(vector) { return none }
+  Search { property, limits, next_move: moves.first_move(vector.size), vector }
 }
 
 pub fn Search.is_done(self) -> Bool { @next_move is none }
+
+// An outline only means something with the vector that the search started from.
+pub fn Search.smallest_so_far(self, submitted: [Int]) -> List<Int> {
+  if @outline is some(outline) { outline.vector(submitted) } else { @vector }
+}
+
+pub fn Search.positions(self, submitted: [Int]) -> List<Int>? { @outline?.positions(submitted) }
 
 // Whether this is the step that `start` gives for that vector.
 pub fn Search.is_start_of(self, vector: [Int]) -> Bool {
@@ -47,28 +63,33 @@ pub fn Search.is_start_of(self, vector: [Int]) -> Bool {
 // them again.
 pub fn Search.could_follow(self, earlier: Search) -> Bool {
   (attempts, steps) = (@attempts - earlier.attempts, @steps - earlier.steps)
+  vector = @smallest_so_far(earlier.vector)
   not earlier.is_done()
     and @property == earlier.property
+    and @limits == earlier.limits
     and attempts > 0
     and 0 <= steps <= attempts
     and if steps == 0 {
-      @vector == earlier.vector
+      vector == earlier.vector
     } else {
-      order.comes_before(@vector, earlier.vector)
+      order.comes_before(vector, earlier.vector)
     }
 }
 
 // Tries the next move. One that's kept is tried again, since it often works twice.
 fn Search.attempt(edit self) {
-  claim @property == old @property
-  claim if @steps == old @steps {
-    @vector == old @vector
+  claim @property == old @property and @limits == old @limits
+  claim if old @is_done() {
+    self == old self
+  } else if @steps == old @steps {
+    @smallest_so_far(old @vector) == old @vector
   } else {
-    @steps == old @steps + 1 and is_smaller(@vector, old @vector)
+    @steps == old @steps + 1 and is_smaller(@smallest_so_far(old @vector), old @vector)
   }
 
   move = @next_move else return
   @attempts += 1
+  if @limits is some(limits) and limits.rules_out_any() { return @solve(limits) }
   if move.applied_to(@vector) is some(moved) and not @property.holds_for(moved) {
     @vector = moved
     @steps += 1
@@ -83,12 +104,21 @@ fn Search.attempt(edit self) {
   }
 }
 
+fn Search.solve(edit self, limits: Limits) {
+  outline = solver.solve(@property, limits, @vector)
+  if outline.vector(@vector) != @vector { @steps += 1 }
+  @outline = outline
+  @vector = []
+  @next_move = none
+}
+
 // The uninterrupted run, which says what a job's result has to be.
 pub fn run_to_end(start: Search) -> Search {
   claim terminates
-  claim result.is_done() and result.property == start.property
-  claim breaks(result.vector, start.property)
-  claim result.vector == start.vector or is_smaller(result.vector, start.vector)
+  claim result.is_done() and result.property == start.property and result.limits == start.limits
+  claim if not start.is_done() and result.smallest_so_far(start.vector) returns end {
+    breaks(end, start.property) and (end == start.vector or is_smaller(end, start.vector))
+  }
 
   var search = copy start
   while not search.is_done() {

@@ -152,3 +152,55 @@ test "the extreme cases go through each kind of step, for each property" {
   // Each of the four moves comes before and after a round's first step, and then there's the end.
   expect kinds.size == 3 * (4 * 2 + 1)
 }
+
+expect Search.start(sorted, [2, 1], Limits { max_item: 1 }) is none
+
+test "limits that rule nothing out leave the search as it is without any" {
+  (property, vector) = each(extreme_cases)
+  limits = each(
+    Limits {},
+    Limits { min_length: 0, min_item: lowest, max_item: highest, only_submitted: false },
+  )
+
+  start = Search.start(property, vector, limits) else panic("the test's vector fails")
+  expect run_to_end(start) == Search { ..shrunk(property, vector), limits }
+}
+
+test "any other limit is kept, and its search ends in one attempt without a copy of the vector" {
+  (limits, smallest, steps) = each<(Limits, List<Int>, Int)>(
+    (Limits { min_length: 1 }, [0, 0], 1),
+    (Limits { min_item: 5 }, [5, 5], 1),
+    (Limits { max_item: 9 }, [0, 0], 1),
+    (Limits { only_submitted: true }, [9, 9], 1),
+    (Limits { only_submitted: true, min_length: 3 }, [6, 9, 9], 0),
+  )
+
+  start = Search.start(:no_equal_neighbors, [6, 9, 9], limits) else panic("the vector fails")
+  expect start.smallest_so_far([6, 9, 9]) == [6, 9, 9] and start.positions([6, 9, 9]) is none
+  end = run_to_end(start)
+  expect end.smallest_so_far([6, 9, 9]) == smallest and (end.steps, end.attempts) == (steps, 1)
+  expect end.vector.is_empty() and end.could_follow(start)
+}
+
+// The limits are the tightest that the vector keeps, or are left out.
+test "with limits, a result fails, keeps them, and is smaller unless it's unchanged" (
+  property: Property,
+  vector: List<Int>,
+  length: u8,
+  has_ends: (Bool, Bool),
+  only_submitted: Bool,
+) {
+  limits = Limits {
+    min_length: min(Int(length), vector.size),
+    min_item: if has_ends.0 { vector.min() } else { none },
+    max_item: if has_ends.1 { vector.max() } else { none },
+    only_submitted,
+  }
+
+  end = run_to_end(Search.start(property, vector, limits) else return)
+  result = end.smallest_so_far(vector)
+  expect not property.holds_for(result) and limits.first_breach(result) is none
+  expect if end.steps == 0 { result == vector } else { rank(result) < rank(vector) }
+  expect end.positions(vector).map(positions => positions.map(at => vector[at]))
+    == if only_submitted { some(result) } else { none }
+}

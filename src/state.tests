@@ -1,6 +1,7 @@
 // These tests break each rule in `State.rules` on purpose. The routes never do, so nothing else
 // would notice if a rule were weakened or removed.
 import ./catalog { Limit, Property }
+import ./limits { Limits }
 
 with settings.Given = settings.give(SharedLimit { load: Load { jobs: 10_050, items: 10_200_000 } })
 
@@ -177,6 +178,27 @@ test "a job's label and submission time never change" {
   expect is_allowed_from(before, each("", "ann"), state => {
     state.jobs.put(("red", "job"), Private("red", later))
   }) == (label == "cart" and shift == 0ms)
+}
+
+fn limited_step(vector: List<Int>, limits: Limits?, attempts: Size) -> Search {
+  start = Search.start(:no_equal_neighbors, vector, limits) else panic("the test's vector fails")
+  if attempts == 0 { start } else { search.run_slice(start, attempts) }
+}
+
+test "a job's limits never change" {
+  choices: List<Limits?> = [none, Limits {}, Limits { min_item: 5 }, Limits { min_item: 6 }]
+  (earlier, later) = (each(choices), each(choices))
+  expect may_save(limited_step([7, 7], earlier, 0), limited_step([7, 7], later, 1))
+    == (earlier == later)
+}
+
+test "an outline is a step just when its vector is smaller" {
+  limits = Limits { min_item: 7 }
+  (unchanged, shrunk) = (limited_step([7, 7], limits, 1), limited_step([8, 8], limits, 1))
+  expect unchanged.outline == shrunk.outline and (unchanged.steps, shrunk.steps) == (0, 1)
+  expect may_save(limited_step([7, 7], limits, 0), unchanged)
+  expect not may_save(limited_step([7, 7], limits, 0), shrunk)
+  expect not may_save(limited_step([8, 8], limits, 0), unchanged)
 }
 
 test "a job doesn't outlive its team" {

@@ -24,16 +24,17 @@ proof fn steps_add_up(start: Search, made: Int, saved: Search, more: Int) {
 // A finished search is exactly what the uninterrupted run gives, with the same counts.
 pub proof fn ends_as_its_run_does(vector: List<Int>, saved: Search) {
   require saved.comes_from(vector) and saved.is_done() and vector.size < 1 << 48
-  claim if Search.start(saved.property, vector) returns some(start)
+  claim if Search.start(saved.property, vector, saved.limits) returns some(start)
       and run_to_end(start) returns whole {
     saved == whole
   }
 
-  if Search.start(saved.property, vector) returns some(start) and run_to_end(start) returns whole {
+  if Search.start(saved.property, vector, saved.limits) returns some(start)
+      and run_to_end(start) returns whole {
     prove every first: Search {
       if first.is_start_of(vector) and leads_to(first, saved) { first == start }
     } by {
-      keeps_property(first, saved.attempts - first.attempts)
+      keeps_case(first, saved.attempts - first.attempts)
     }
 
     spec passes = run_to_end.given(start).passes()
@@ -48,10 +49,12 @@ pub proof fn ends_as_its_run_does(vector: List<Int>, saved: Search) {
   }
 }
 
-proof fn keeps_property(start: Search, made: Int) {
-  claim if step_after(start, made) is some(step) { step.property == start.property }
+proof fn keeps_case(start: Search, made: Int) {
+  claim if step_after(start, made) is some(step) {
+    step.property == start.property and step.limits == start.limits
+  }
 
-  if made > 0 { keeps_property(start, made - 1) }
+  if made > 0 { keeps_case(start, made - 1) }
 }
 
 proof fn steps_are_the_runs(start: Search, made: Int) {
