@@ -10,6 +10,7 @@ import server/private_rows { Private }
 import server/verbs { Verbs }
 import ./access
 import ./catalog { Property }
+import ./limits { Limits, keeps }
 import ./room
 import ./search { Search, ends_as_its_run_does, run_to_end }
 import ./state { database, Job, Label, State, Vector }
@@ -37,12 +38,14 @@ data JobView {
   id: Text,
   label: Text,
   property: Property,
+  limits: Limits?,
   submitted_at: Moment,
   submitted_length: Int,
   status: Status,
   steps: Int,
   attempts: Int,
   result: List<Int>?,
+  positions: List<Int>?,
 }
 
 JobView is Json { writes_null = true }
@@ -56,14 +59,14 @@ fn view(id: Str, job: Job) -> JobView {
   }
 
   claim result.label == job.label and result.submitted_at == job.submitted_at
-  claim result.property == job.search.property
+  claim result.property == job.search.property and result.limits == job.search.limits
   claim (result.status is :done) == (result.result is not none)
   claim (result.status is :done) == job.search.is_done()
 
   // State.rules proves that every saved job comes from the vector that was submitted.
   claim if job.search.comes_from(job.submitted)
       and result.result is some(vector)
-      and Search.start(result.property, job.submitted, job.search.limits) returns some(start)
+      and Search.start(result.property, job.submitted, result.limits) returns some(start)
       and run_to_end(start) returns whole {
     vector == whole.smallest_so_far(job.submitted)
       and result.steps == whole.steps
@@ -79,30 +82,48 @@ fn view(id: Str, job: Job) -> JobView {
     id,
     label: job.label,
     property: search.property,
+    limits: search.limits,
     submitted_at: job.submitted_at,
     submitted_length: job.submitted.size,
     status: if search.is_done() { :done } else { :shrinking },
     steps: search.steps,
     attempts: search.attempts,
     result: if search.is_done() { some(search.smallest_so_far(job.submitted)) } else { none },
+    positions: search.positions(job.submitted),
   }
 }
 
-data Case is Json { property: Property, vector: Vector, label: Label = "" }
+data Case is Json { property: Property, vector: Vector, limits: Limits?, label: Label = "" }
 
-// A case that fails its property. It's carried into the change that saves it, whose proof knows
-// only this claim.
+// A case that fails its property and keeps its limits. It's carried into the change that saves it,
+// whose proof knows only this claim.
 type FailingCase { label: Label, vector: Vector, start: Search }
   claim @start.is_start_of(@vector) and @start.comes_from(@vector)
 
 fn Case.if_failing(self) -> FailingCase? {
-  claim (result is not none) == catalog.breaks(@vector, @property)
+  claim (result is not none)
+    == (catalog.breaks(@vector, @property)
+      and if @limits is some(limits) { keeps(@vector, limits) })
   claim if result is some(failing) {
-    failing.vector == @vector and failing.start.property == @property
+    failing.vector == @vector
+      and failing.start.property == @property
+      and failing.start.limits == @limits
   }
 
-  start = try Search.start(@property, @vector)
+  start = try Search.start(@property, @vector, @limits)
   FailingCase { label: @label, vector: @vector, start }
+}
+
+// Says why a case isn't a FailingCase.
+fn Case.refusal(self) -> error.Error {
+  breach = @limits?.first_breach(@vector)
+    else return error.new(422, "the property holds for that vector", code: "does_not_fail")
+  message: error.Sentence = match breach {
+    :too_short => "the vector is too short for min_length"
+    :out_of_range(position) => "the item at position {position} is out of range"
+  }
+
+  error.new(422, message, code: "outside_limits")
 }
 
 fn submit(caller: SignedIn<Text>, request: Request, team: Str, case: Case) -> Response {
@@ -111,8 +132,7 @@ fn submit(caller: SignedIn<Text>, request: Request, team: Str, case: Case) -> Re
   may_use_reserve = room.may_use_reserve()
   response = database.write(request, caller, (state, tx) => {
     access.permit_member_or_key(state, tx, caller, team)
-    failing =
-      checked else fail error.new(422, "the property holds for that vector", code: "does_not_fail")
+    failing = checked else fail case.refusal()
     job = Job {
       label: failing.label,
       submitted: failing.vector,

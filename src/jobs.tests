@@ -1,6 +1,10 @@
-import server/scenarios { anonymous, power_loss, start, stored_rows }
+import server/scenarios { anonymous, power_loss, start, stored_rows, wait }
 import server/two_worlds
-import ./scenes { add_to_team, case_json, create_team, new_key, sign_up, submit_case, with_server }
+import ./catalog { Limit }
+import ./limits { Limits }
+import ./scenes {
+  add_to_team, case_json, create_team, limited_json, new_key, sign_up, submit_case, with_server,
+}
 
 with scenarios
 
@@ -37,6 +41,79 @@ test "a case is refused unless it fails a property of the catalog" {
       `{"property":{"name":"no_equal_neighbors"},"vector":[1,1,9223372036854775808]}`,
     ] {
       expect ann.post(jobs, body).status() == 400
+    }
+
+    expect ann.get(jobs).int_at("jobs.size") == 0
+  })
+}
+
+fn pair_with_limits(limits: Str) -> Text {
+  "\{\"property\":\{\"name\":\"no_equal_neighbors\"},\"vector\":[1,1],\"limits\":{limits}}"
+}
+
+test "a job shows the limits that it was given, when it's done and after a restart too" {
+  with_server(() => {
+    ann = sign_up("ann")
+    jobs = "{create_team(ann, "Red")}/jobs"
+    expect ann.post(jobs, case_json(:no_equal_neighbors, [1, 1])).json_at("limits") == "null"
+    for limits in [
+      `null`,
+      `{}`,
+      `{"min_item":1,"max_item":1}`,
+      `{"min_length":0,"only_submitted":false}`,
+      `{"min_length":2,"min_item":-9223372036854775808,"max_item":9,"only_submitted":true}`,
+    ] {
+      accepted = ann.post(jobs, pair_with_limits(limits))
+      expect accepted.json_at("limits") == limits and accepted.json_at("positions") == "null"
+      wait(1s)
+      start([])
+      done = ann.get("{jobs}/{accepted.text_at("id")}")
+      expect done.text_at("status") == "done" and done.json_at("limits") == limits
+    }
+  })
+}
+
+test "malformed limits get 400" {
+  with_server(() => {
+    ann = sign_up("ann")
+    jobs = "{create_team(ann, "Red")}/jobs"
+    for limits in [
+      `{"min_item":2,"max_item":1}`,
+      `{"min_length":-1}`,
+      `{"min_length":100001}`,
+      `{"max_length":5}`,
+      `{"min_length":"2"}`,
+      `{"min_item":0.5}`,
+      `{"max_item":9223372036854775808}`,
+      `{"only_submitted":1}`,
+      `[]`,
+      `true`,
+    ] {
+      expect ann.post(jobs, pair_with_limits(limits)).status() == 400
+    }
+
+    expect ann.get(jobs).int_at("jobs.size") == 0
+  })
+}
+
+test "a vector outside its own limits is refused, after an outsider and before one that passes" {
+  with_server(() => {
+    (ann, bo) = (sign_up("ann"), sign_up("bo"))
+    jobs = "{create_team(ann, "Red")}/jobs"
+    refused: List<(List<Int>, Limits, Text, Text)> = [
+      ([1, 10, 12], Limits { max_item: 9 }, "outside_limits", "position 1 "),
+      ([5, 5, 4], Limits { min_item: 5, only_submitted: true }, "outside_limits", "position 2 "),
+      ([1, 1], Limits { min_length: 3 }, "outside_limits", "too short"),
+      ([1, 10], Limits { min_length: 100_000, max_item: 9 }, "outside_limits", "too short"),
+      ([1, 2], Limits { max_item: 9 }, "does_not_fail", "holds"),
+    ]
+
+    for (vector, limits, code, reason) in refused {
+      case = limited_json(:no_equal_neighbors, vector, limits)
+      expect bo.post(jobs, case).status() == 404
+      reply = ann.post(jobs, case)
+      expect reply.status() == 422 and reply.text_at("error") == code
+      expect reply.text_at("message").contains(reason)
     }
 
     expect ann.get(jobs).int_at("jobs.size") == 0

@@ -2,7 +2,10 @@
 import server/access_test { Customer }
 import server/request_search
 import server/scenarios { anonymous, day, wait }
-import ./scenes { add_to_team, case_json, create_team, log_in, new_key, sign_up, with_server }
+import ./limits { Limits }
+import ./scenes {
+  add_to_team, case_json, create_team, limited_json, log_in, new_key, sign_up, with_server,
+}
 
 with scenarios
 
@@ -21,6 +24,10 @@ fn set_up_customer(name: Str) -> Customer {
     expect founder.post("{team}/jobs", case_json(property, [mark, mark, 1], label: name)).status()
       == 201
   }
+
+  limits = Limits { min_length: 2, min_item: 1, max_item: mark, only_submitted: true }
+  limited = limited_json(:no_equal_neighbors, [1, mark, mark], limits)
+  expect founder.post("{team}/jobs", limited).status() == 201
 
   Customer {
     people: [founder, mate, script],

@@ -2,8 +2,9 @@ import settings
 import tasks
 import server/scenarios { TestClient, becomes_true, kill, set_disk_fault, start }
 import ./catalog { Limit }
+import ./limits { Limits }
 import ./main as service
-import ./scenes { case_json, create_team, new_key, sign_up, submit_case }
+import ./scenes { case_json, create_team, limited_json, new_key, sign_up, submit_case }
 import ./workers
 
 with scenarios
@@ -159,6 +160,8 @@ test "a full service gives the other refusals first, and then names only the all
 
     expect bo.post(jobs, zeros(1)).status() == 404
     expect script.post(jobs, case_json(:no_equal_neighbors, [1, 2])).status() == 422
+    outside = limited_json(:no_equal_neighbors, [1, 1], Limits { max_item: 0 })
+    expect script.post(jobs, outside).text_at("error") == "outside_limits"
     refusal = script.post(jobs, zeros(1))
     expect refusal.status() == 507
     expect refusal.body

@@ -2,6 +2,7 @@
 import json
 import server/scenarios { TestClient, anonymous, as_user }
 import ./catalog { Insertion, Limit, Property }
+import ./limits { Limits }
 import ./main
 
 const lowest = Int.min_value()
@@ -40,6 +41,10 @@ pub fn add_to_team(member: TestClient, team: Str, newcomer: TestClient) -> Text 
 
 pub fn case_json(property: Property, vector: List<Int>, label: Str = "") -> Text {
   json.object().put("property", property).put("vector", vector).put("label", label).finish()
+}
+
+pub fn limited_json(property: Property, vector: List<Int>, limits: Limits) -> Text {
+  json.object().put("property", property).put("vector", vector).put("limits", limits).finish()
 }
 
 // Returns the new job's path.

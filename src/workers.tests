@@ -4,8 +4,11 @@ import server/scenarios {
   TestClient, becomes_true, kill, power_loss, send_sigterm, set_disk_fault, start, wait,
 }
 import ./catalog { Insertion, Limit, Property }
+import ./limits { Limits }
 import ./main
-import ./scenes { case_json, create_team, extreme_cases, sign_up, submit_case, with_server }
+import ./scenes {
+  case_json, create_team, extreme_cases, limited_json, sign_up, submit_case, with_server,
+}
 import ./room
 
 with scenarios
@@ -25,11 +28,13 @@ fn expect_uninterrupted_result(
   job: Str,
   property: Property,
   vector: List<Int>,
+  limits: Limits? = none,
 ) {
-  whole = search.run_to_end(Search.start(property, vector) else panic("the test's vector fails"))
+  first = Search.start(property, vector, limits) else panic("the test's vector fails")
+  whole = search.run_to_end(first)
   expect becomes_true(5m, () => is_done(client, job))
   reply = client.get(job)
-  expect reply.json_at("result") == json.encode(whole.vector)
+  expect reply.json_at("result") == json.encode(whole.smallest_so_far(vector))
   expect (reply.int_at("steps"), reply.int_at("attempts")) == (whole.steps, whole.attempts)
 }
 
@@ -136,6 +141,84 @@ test "between restarts, a job of each property shows only steps of its uninterru
     vectors = ann.get("{job}/vectors")
     expect vectors.json_at("smallest_so_far") == ann.get(job).json_at("result")
     expect vectors.json_at("submitted") == json.encode(vector)
+  })
+}
+
+const sorted = Property.sorted_after_insertion(Insertion { value: 4 })
+const up_to_40 = Limits { min_item: 1, max_item: 40 }
+const only_submitted = Limits { only_submitted: true }
+
+// Each is a case with limits, and then its result and its positions.
+const limited_cases: List<(Property, List<Int>, Limits, Text, Text)> = [
+  (sum_under_100, [30, 25, 40, 12, 33], up_to_40, "[20,40,40]", "null"),
+  (
+    sum_under_100,
+    [30, 25, 40, 12, 33],
+    Limits { ..up_to_40, min_length: 5 },
+    "[1,1,18,40,40]",
+    "null",
+  ),
+  (sum_under_100, [30, 25, 40, 12, 33], Limits {}, "[100]", "null"),
+  (sorted, [2, 5, 9, 7, 8], Limits { min_item: 1, max_item: 9, min_length: 3 }, "[1,2,1]", "null"),
+  (sorted, [-4, -8, -5], Limits { max_item: -3 }, "[-3,-4]", "null"),
+  (:no_equal_neighbors, [6, 9, 9, 7], Limits { min_item: 5, min_length: 3 }, "[5,5,5]", "null"),
+  (:no_equal_neighbors, [5, 5, 5], Limits { min_item: 5, min_length: 3 }, "[5,5,5]", "null"),
+  (:no_equal_neighbors, [3, 1, 3, 8, 8, 2, 2], only_submitted, "[8,8]", "[3,4]"),
+  (
+    :no_equal_neighbors,
+    [3, 1, 3, 8, 8, 2, 2],
+    Limits { ..only_submitted, min_length: 3 },
+    "[3,8,8]",
+    "[2,3,4]",
+  ),
+  (sorted, [2, 5, 9, 7, 8, 1], only_submitted, "[9,7]", "[2,3]"),
+  (sum_under_100, [60, 60, 3, 100], only_submitted, "[100]", "[3]"),
+  (sum_under_100, [45, 60, -7, 45, 3], only_submitted, "[45,60]", "[0,1]"),
+  (
+    sum_under_100,
+    [45, 60, -7, 45, 3],
+    Limits { ..only_submitted, min_length: 4 },
+    "[45,60,45,3]",
+    "[0,1,3,4]",
+  ),
+  (:sum_under_bound(Limit { bound: 0 }), [5, -2], only_submitted, "[]", "[]"),
+]
+
+test "a job stays within its limits, and ends the same way if the server is killed as it runs" {
+  set_time_limit(120s)
+  is_killed = each(false, true)
+  with_pool(1, if is_killed { 1 } else { 200 }, () => {
+    ann = sign_up("ann")
+    jobs = "{create_team(ann, "Red")}/jobs"
+    set_disk_fault(:slow(100ms))
+    paths = tasks.map(limited_cases, ((property, vector, limits, _, _)) => {
+      "{jobs}/{ann.post(jobs, limited_json(property, vector, limits)).text_at("id")}"
+    })
+
+    expect paths.count(job => is_done(ann, job)) < 5
+    for _ in 0..8 {
+      for i, (property, _, limits, _, _) in limited_cases {
+        shown = ann.get("{paths[i]}/vectors").json_at("smallest_so_far")
+        so_far = json.decode<List<Int>>(shown)
+        expect not property.holds_for(so_far) and limits.first_breach(so_far) is none
+      }
+
+      if is_killed {
+        kill()
+        start([])
+      }
+
+      wait(250ms)
+    }
+
+    set_disk_fault(:ok)
+    for i, (property, vector, limits, result, positions) in limited_cases {
+      expect_uninterrupted_result(ann, paths[i], property, vector, limits)
+      done = ann.get(paths[i])
+      expect (done.json_at("result"), done.json_at("positions")) == (result, positions)
+      expect (done.int_at("steps") == 0) == (result == json.encode(vector))
+      expect ann.get("{paths[i]}/vectors").json_at("smallest_so_far") == result
+    }
   })
 }
 
