@@ -3,6 +3,7 @@ part proofs/privacy
 
 import error
 import json { Json }
+import system
 import server/api_keys
 import server/http { Created, Reply, Request, Response, SignedIn }
 import server/members { Members }
@@ -163,6 +164,8 @@ fn check_room(state: State, team: Str) {
   )
 }
 
+const max_items_per_page = 100_000
+
 type PageSize = Int where 1 <= it <= 200
 data Wanted is http.Query { from: Text = "", limit: PageSize = 50 }
 
@@ -190,12 +193,33 @@ fn job_page(
   }
 
   viewer = access.as_member_or_key(state, accounts, caller, team)
+  lengths = state.jobs.all().under(team).reversed().page(wanted.from, wanted.limit, (_, stored) => {
+    search = viewer.open(stored).search
+    some(if search.is_done() { search.length() } else { 0 })
+  })
+
+  // The store's own limit on a page's bytes would end some pages sooner.
+  count = count_that_fit(lengths.items)
   newest_first = state.jobs.all().under(team).reversed()
-  page = newest_first.page(wanted.from, wanted.limit, ((_, id), stored) => {
+  page = newest_first.page(wanted.from, count, max_bytes: system.no_limit, ((_, id), stored) => {
     some(view(id, viewer.open(stored)))
   })
 
   JobPage { jobs: page.items, next: page.next }
+}
+
+// How many of the jobs whose results have these lengths go on the page.
+fn count_that_fit(lengths: [Size]) -> Size {
+  claim result <= lengths.size and lengths[..result].sum() <= max_items_per_page
+  claim result == lengths.size or lengths[..result + 1].sum() > max_items_per_page
+
+  var room: Size = max_items_per_page
+  for count, length in lengths {
+    if length > room { return count }
+    room -= length
+  }
+
+  lengths.size
 }
 
 fn show(caller: SignedIn<Text>, request: Request, team: Str, id: Str) -> JobView {

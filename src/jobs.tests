@@ -1,7 +1,10 @@
-import server/scenarios { anonymous, power_loss, start, stored_rows, wait }
+import tasks
+import server/scenarios {
+  TestClient, anonymous, power_loss, set_disk_fault, start, stored_rows, wait,
+}
 import server/two_worlds
 import ./catalog { Limit }
-import ./limits { Limits }
+import ./limits { Limits, MinLength }
 import ./scenes {
   add_to_team, case_json, create_team, limited_json, new_key, sign_up, submit_case, with_server,
 }
@@ -135,6 +138,56 @@ test "jobs are listed newest first, a page at a time, until they're deleted" {
     expect stored_rows("jobs").size == 2
     expect ann.delete(team).status() == 204
     expect stored_rows("jobs").is_empty()
+  })
+}
+
+// Submits a case whose result is as long as its vector, and returns the job's id.
+fn submit_long(client: TestClient, jobs: Str, length: MinLength, only_submitted: Bool) -> Text {
+  limits = Limits { min_length: length, only_submitted }
+  case = limited_json(:sum_under_bound(Limit { bound: 0 }), List.filled(length, 7), limits)
+  client.post(jobs, case).text_at("id")
+}
+
+// The ids on each page of the list.
+fn pages_of(client: TestClient, jobs: Str, limit: Int) -> List<List<Text>> {
+  var pages = List<List<Text>>(), from = ""
+  loop {
+    page = json.parse(client.get("{jobs}?limit={limit}&from={from.percent_encode()}").body)
+    pages.push(page.at("jobs").items().map(job => copy job.at("id").text()))
+    from = page.at("next").opt_text() else return pages
+  }
+}
+
+test "a page ends early just when its results would have more than 100,000 items" {
+  set_time_limit(120s)
+  only_submitted = each(false, true)
+
+  // Each has the results' lengths, newest first, a limit, and how many jobs each page then has.
+  (lengths, limit, counts) = each<(List<MinLength>, Int, List<Int>)>(
+    ([60_000, 60_000, 60_000], 50, [1, 1, 1]),
+    ([99_998, 2, 0, 1, 100_000, 0], 50, [3, 1, 2]),
+    ([1, 1, 1, 100_000], 2, [2, 1, 1]),
+  )
+
+  with_server(() => {
+    ann = sign_up("ann")
+    jobs = "{create_team(ann, "Red")}/jobs"
+    ids = lengths.reversed().map(length => submit_long(ann, jobs, length, only_submitted))
+    wait(1s)
+    pages = pages_of(ann, jobs, limit)
+    expect pages.map(page => page.size) == counts
+    expect pages.flat_map(page => page) == ids.reversed()
+  })
+}
+
+test "a job that's still shrinking takes none of a page's items" {
+  with_server(() => {
+    ann = sign_up("ann")
+    team = create_team(ann, "Red")
+    start(["SLICE_ATTEMPTS=1"])
+    set_disk_fault(:slow(1s))
+    _ = tasks.map_index(2, _ => submit_case(ann, team, :no_equal_neighbors, List.filled(60_000, 7)))
+    expect pages_of(ann, "{team}/jobs", 50).size == 1
   })
 }
 

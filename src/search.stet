@@ -48,6 +48,9 @@ pub fn Search.smallest_so_far(self, submitted: [Int]) -> List<Int> {
   if @outline is some(outline) { outline.vector(submitted) } else { @vector }
 }
 
+// The length of `smallest_so_far`, without building it.
+pub fn Search.length(self) -> Size { @outline?.length else @vector.size }
+
 pub fn Search.positions(self, submitted: [Int]) -> List<Int>? { @outline?.positions(submitted) }
 
 // Whether this is the step that `start` gives for that vector.
