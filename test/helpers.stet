@@ -9,7 +9,15 @@ import web
 data Joined is Json { token: Text }
 data Made is Json { id: Text }
 data Key is Json { key: Text }
-pub data Job is Json { id: Text, steps: Int, attempts: Int, result: List<Int>? }
+
+pub data Job is Json {
+  id: Text,
+  steps: Int,
+  attempts: Int,
+  result: List<Int>?,
+  positions: List<Int>?,
+}
+
 data Jobs is Json { jobs: List<Job> }
 data Refusal is Json { error: Text }
 
@@ -57,6 +65,12 @@ pub fn new_team(founder: web.Client) -> Script {
 pub fn case_json(property: Str, vector: List<Int>) -> Text {
   "\{\"property\":{property},\"vector\":{json.encode(vector)}}"
 }
+
+pub fn limited_json(property: Str, vector: List<Int>, limits: Str) -> Text {
+  "\{\"property\":{property},\"vector\":{json.encode(vector)},\"limits\":{limits}}"
+}
+
+pub fn sum_under(bound: Int) -> Text { "\{\"name\":\"sum_under_bound\",\"bound\":{bound}}" }
 
 pub fn Script.submit(self, case: Str) -> Text {
   @api.post_json<Made>("/teams/{@team}/jobs", case).id
@@ -114,3 +128,31 @@ pub fn neighbors_case(vector: List<Int>) -> Text {
 }
 
 pub fn sevens(count: Size) -> Text { neighbors_case(List.filled(count, 7)) }
+
+// Three teams reach the shared limit with cases of `flood_length` items, and 101 others then use
+// their allowances of items, in `cases_each` cases.
+pub fn check_room_for_101(
+  variables: List<exec.EnvVar>,
+  flood_length: Size,
+  cases_each: Size,
+  case_of: fn(Size) -> Text,
+) {
+  require flood_length > 0 and cases_each > 0
+
+  server = start(variables + [exec.EnvVar { name: "STET_MEMORY", value: "512M" }])
+  founders = [sign_up("ann"), sign_up("bo")]
+  teams = List.filled_by(104, i => new_team(founders[i % 2]))
+  flood = case_of(flood_length)
+  fills = tasks.map_index(24, i => teams[i % 3].fill(flood))
+  check(
+    fills.sum(fill => fill.0) >= 10_240_000 / flood_length
+      and fills.all(fill => fill.1 == "507 service_full"),
+    "the shared limit is reached",
+  )
+
+  case = case_of(longest / cases_each)
+  answers =
+    tasks.map_index(101 * cases_each, max_tasks: 16, i => teams[3 + i % 101].answer_to(case))
+  check(answers.all(answer => answer == "201"), "there's room for 101 allowances")
+  stop(server)
+}
