@@ -12,8 +12,9 @@ import server/verbs { Verbs }
 import ./access
 import ./catalog { Property }
 import ./limits { Limits, keeps }
+import ./outlines { is_picked }
 import ./room
-import ./search { Search, ends_as_its_run_does, run_to_end }
+import ./search { Search, ends_as_its_run_does, run_to_end, step_is_true_to_its_case }
 import ./state { database, Job, Label, State, Vector }
 import ./workers
 
@@ -74,7 +75,22 @@ fn view(id: Str, job: Job) -> JobView {
       and result.attempts == whole.attempts
   }
 
+  claim if job.search.comes_from(job.submitted) and result.result is some(vector) {
+    catalog.breaks(vector, result.property)
+      and if result.limits is some(limits) { keeps(vector, limits) }
+  }
+
+  claim if job.search.comes_from(job.submitted) {
+    (result.positions is not none)
+      == (result.status is :done and result.limits?.only_submitted == true)
+  }
+
+  claim if result.positions is some(positions) {
+    result.result is some(vector) and is_picked(vector, job.submitted, positions)
+  }
+
   search = job.search
+  proof if search.comes_from(job.submitted) { step_is_true_to_its_case(job.submitted, search) }
   proof if search.comes_from(job.submitted) and search.is_done() {
     ends_as_its_run_does(job.submitted, search)
   }

@@ -4,15 +4,15 @@
 //
 // A Search holds all that decides what happens next, and nothing here uses a clock or a random
 // number. That's what lets a saved one go on exactly as it would have.
-part proofs/ending, proofs/resuming, proofs/saving, proofs/smallest
+part proofs/ending, proofs/limited, proofs/resuming, proofs/saving, proofs/smallest
 
 import server/store
 import ./catalog { Property, breaks }
 import ./limits { Limits, keeps }
 import ./moves { Move }
 import ./order { is_smaller }
-import ./outlines { Outline }
-import ./solver
+import ./outlines { Outline, is_picked }
+import ./solver { is_result }
 
 pub type Search {
   pub readonly property: Property,
@@ -90,6 +90,12 @@ fn Search.attempt(edit self) {
     @steps == old @steps + 1 and is_smaller(@smallest_so_far(old @vector), old @vector)
   }
 
+  claim if not has_limits(self) {
+    @outline == old @outline
+  } else if not old @is_done() {
+    is_solved(self, old @vector)
+  }
+
   move = @next_move else return
   @attempts += 1
   if @limits is some(limits) and limits.rules_out_any() { return @solve(limits) }
@@ -108,6 +114,8 @@ fn Search.attempt(edit self) {
 }
 
 fn Search.solve(edit self, limits: Limits) {
+  proved require @outline is none and @limits == limits
+
   outline = solver.solve(@property, limits, @vector)
   if outline.vector(@vector) != @vector { @steps += 1 }
   @outline = outline
@@ -119,12 +127,23 @@ fn Search.solve(edit self, limits: Limits) {
 pub fn run_to_end(start: Search) -> Search {
   claim terminates
   claim result.is_done() and result.property == start.property and result.limits == start.limits
-  claim if not start.is_done() and result.smallest_so_far(start.vector) returns end {
+  claim if start.outline is none and result.smallest_so_far(start.vector) returns end {
     breaks(end, start.property) and (end == start.vector or is_smaller(end, start.vector))
   }
 
   var search = copy start
   while not search.is_done() {
+    invariant search.property == start.property and search.limits == start.limits
+    invariant if has_limits(start) {
+      search == start or search.is_done()
+    } else {
+      search.outline == start.outline
+    }
+
+    invariant if start.outline is none and search.smallest_so_far(start.vector) returns end {
+      breaks(end, start.property) and (end == start.vector or is_smaller(end, start.vector))
+    }
+
     decreases (
       search.vector.size,
       weight(search.vector),
@@ -147,6 +166,20 @@ pub fn run_to_end(start: Search) -> Search {
 }
 
 pub type SliceSize = Size where it >= 1
+
+spec fn has_limits(search: Search) -> Bool {
+  search.limits is some(limits) and limits.rules_out_any()
+}
+
+// Whether this has the result that its limits call for, when it started from `submitted`.
+spec fn is_solved(search: Search, submitted: List<Int>) -> Bool {
+  search.limits is some(limits)
+    and search.outline is some(outline)
+    and submitted.size <= 1 << 48
+    and is_result(outline.vector(submitted), search.property, limits, submitted)
+    and outline.vector(submitted).size == outline.length
+    and (outline.items is :made_up(_)) == (limits.only_submitted != true)
+}
 
 // Whether this is a step of the uninterrupted run that starts from that vector.
 pub spec fn Search.comes_from(self, vector: List<Int>) -> Bool {
@@ -204,6 +237,10 @@ pub fn run_slice(start: Search, size: SliceSize) -> Search {
   for made in 0..size {
     invariant search == run_to_end.given(start).after(made).search
     invariant search.attempts == start.attempts + made
+    invariant search.property == start.property and search.limits == start.limits
+    invariant if not has_limits(start) { search.outline == start.outline }
+    invariant if made > 0 and has_limits(start) { search.is_done() }
+    invariant if made > 0 { search.could_follow(start) } else { search == start }
     invariant if has_room(start) { has_room(search) and step_after(start, made) == some(search) }
 
     if search.is_done() { break }

@@ -5,14 +5,24 @@
 // first lemma.
 part of search
 
-pub proof fn nothing_smaller_fails(property: Property, vector: List<Int>, other: List<Int>) {
-  claim if Search.start(property, vector) returns some(start) and run_to_end(start) returns end {
-    not (breaks(other, property) and is_smaller(other, end.vector))
+pub proof fn nothing_smaller_fails(
+  property: Property,
+  vector: List<Int>,
+  limits: Limits?,
+  other: List<Int>,
+) {
+  require if limits is some(given) { given.only_submitted != true and keeps(other, given) }
+  claim if Search.start(property, vector, limits) returns some(start)
+      and run_to_end(start) returns end {
+    not (breaks(other, property) and is_smaller(other, end.smallest_so_far(vector)))
   }
 
-  if Search.start(property, vector) returns some(start) and run_to_end(start) returns end {
-    stays_on_track(start, run_to_end.given(start).passes())
-    prove is_smallest(end.vector, property)
+  if Search.start(property, vector, limits) returns some(start) and run_to_end(start) returns end {
+    run_is_true_to_its_case(start, run_to_end.given(start).passes())
+    if not has_limits(start) {
+      stays_on_track(start, run_to_end.given(start).passes())
+      prove is_smallest(end.vector, property)
+    }
   }
 }
 
@@ -84,8 +94,9 @@ spec fn is_on_track(search: Search) -> Bool {
 }
 
 proof fn stays_on_track(start: Search, made: Int) {
-  require start.next_move == some(moves.first_move(start.vector.size))
+  require start.next_move == some(moves.first_move(start.vector.size)) and not has_limits(start)
   require made >= 0 and run_to_end.given(start).reaches(made)
+  claim run_to_end.given(start).after(made).search.limits == start.limits
   claim is_on_track(run_to_end.given(start).after(made).search)
 
   if made > 0 { stays_on_track(start, made - 1) }
