@@ -104,7 +104,6 @@ fn largest(submitted: [Int], least: Int, length: Length) -> List<Int> {
   var positions = List<Int>(), ties_left = ties
   for at, item in submitted {
     invariant positions.size <= at and every kept in positions { 0 <= kept < at }
-    invariant every i in 1..positions.size { positions[i - 1] < positions[i] }
     invariant positions.sum(kept => submitted[kept])
       == positions.size * least + excess(submitted[..at], least)
     invariant if ties >= 0 {

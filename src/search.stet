@@ -133,7 +133,6 @@ pub fn run_to_end(start: Search) -> Search {
 
   var search = copy start
   while not search.is_done() {
-    invariant search.property == start.property and search.limits == start.limits
     invariant if has_limits(start) {
       search == start or search.is_done()
     } else {

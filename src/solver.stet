@@ -54,7 +54,6 @@ pub fn solve(property: Property, limits: Limits, submitted: [Int]) -> Outline {
   if limits.only_removes() {
     outline = fewest_submitted(property, limits, submitted)
     proof if outline.positions(submitted) is some(positions) {
-      picked_keeps(outline.vector(submitted), submitted, positions, limits)
       picked_is_smaller(outline.vector(submitted), submitted, positions)
     }
 

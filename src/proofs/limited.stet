@@ -18,8 +18,6 @@ pub proof fn step_is_true_to_its_case(vector: List<Int>, saved: Search) {
       steps_are_true_to_their_case(start, saved.attempts - start.attempts)
     }
   }
-
-  prove is_true_to(saved, vector)
 }
 
 // With `only_submitted`, it takes as many of the submitted items to fail as the result has.

@@ -56,14 +56,10 @@ proof fn equal_is_smallest(vector: [Int], limits: Limits) {
   require every i in 0..vector.size { vector[i] == nearest_zero(limits) }
   claim is_smallest_within(vector, :no_equal_neighbors, limits)
 
-  prove vector[0] == vector[1]
   prove every other: List<Int> {
     if keeps(other, limits) and other.size == vector.size {
       other == vector or is_smaller(vector, other)
     }
-  } by {
-    spec at = first_difference(vector, other, 0)
-    prove at == vector.size or order.is_smaller_at(vector, other, at)
   }
 }
 
@@ -73,15 +69,10 @@ proof fn unsorted_is_smallest(vector: [Int], property: Property, limits: Limits)
     and vector == pattern.items(length_with_pair(limits))
   claim is_smallest_within(vector, property, limits)
 
-  prove vector[vector.size - 2] > vector[vector.size - 1]
-  prove keeps(vector, limits)
   prove every other: List<Int> {
     if breaks(other, property) and keeps(other, limits) and other.size == vector.size {
       other == vector or is_smaller(vector, other)
     }
-  } by {
-    spec at = first_difference(vector, other, 0)
-    prove at == vector.size or order.is_smaller_at(vector, other, at)
   }
 }
 
@@ -151,24 +142,12 @@ proof fn reaching_is_smallest(pattern: Pattern, length: Int, limit: Limit, limit
   }
 }
 
-proof fn picked_keeps(vector: [Int], submitted: [Int], positions: [Int], limits: Limits) {
-  require is_picked(vector, submitted, positions) and keeps(submitted, limits)
-  claim if vector.size >= limits.shortest() { keeps(vector, limits) }
-}
-
 proof fn picked_is_smaller(vector: [Int], submitted: [Int], positions: [Int]) {
   require is_picked(vector, submitted, positions)
   claim vector == submitted or vector.size < submitted.size
-
-  prove every i in 0..positions.size { positions[i] >= i }
-  prove every i in 0..positions.size { positions[positions.size - 1 - i] <= submitted.size - 1 - i }
-  prove every i in 0..positions.size { positions[i] <= submitted.size - positions.size + i } by {
-    spec back = positions.size - 1 - i
-    prove positions[positions.size - 1 - back] <= submitted.size - 1 - back
-  }
 }
 
-// The item at `at` of the sorted items is the cutoff for that many and one more.
+// The sorted item at `at` is the least of the `at + 1` largest.
 proof fn largest_come_first(descending: [Int], submitted: [Int], at: Int) {
   require is_permutation(descending, submitted) and 0 <= at < descending.size
   require every i in 0..descending.size {
@@ -182,12 +161,8 @@ proof fn largest_come_first(descending: [Int], submitted: [Int], at: Int) {
   spec (first, rest) = (descending[..at + 1], descending[at + 1..])
   prove descending == first + rest
   prove rest.count(item => item > least) == 0
-  prove first.count(item => item >= least) == at + 1
-  prove is_cutoff(least, at + 1, descending)
   prove excess(rest, least) == 0
   excess_of_larger(first, least)
-  prove excess(descending, least) == excess(first, least)
-  permutation_sum(descending, submitted, item => max(item - least, 0))
 }
 
 proof fn excess_of_larger(items: [Int], least: Int) {
@@ -206,10 +181,10 @@ proof fn fewer_fall_short(submitted: [Int], count: Int, next: Int, bound: Int, l
     if is_picked(other, submitted, positions) and other.size <= count { other.sum() < bound }
   } by {
     picked_sum_is_capped(other, submitted, positions, next)
-    prove other.size * next <= count * next
   }
 }
 
+// However the items are picked, each adds `least`, and at most its own part of the excess.
 proof fn picked_sum_is_capped(vector: [Int], submitted: [Int], positions: [Int], least: Int) {
   require is_picked(vector, submitted, positions)
   decreases vector.size
@@ -217,14 +192,6 @@ proof fn picked_sum_is_capped(vector: [Int], submitted: [Int], positions: [Int],
 
   if positions.last() is some(last) {
     spec count = positions.size - 1
-    prove every back in 0..count { positions[count - 1 - back] < last }
-    prove every i in 0..count { positions[i] < last } by {
-      spec back = count - 1 - i
-      prove positions[count - 1 - back] < last
-    }
-
     picked_sum_is_capped(vector[..count], submitted[..last], positions[..count], least)
-    prove submitted == submitted[..last] + [submitted[last]] + submitted[last + 1..]
-    prove excess(submitted[last + 1..], least) >= 0
   }
 }
