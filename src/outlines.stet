@@ -103,21 +103,14 @@ fn largest(submitted: [Int], least: Int, length: Length) -> List<Int> {
   ties = length - submitted.count(item => item > least)
   var positions = List<Int>(), ties_left = ties
   for at, item in submitted {
+    spec above = submitted[..at].count(seen => seen > least)
+    spec equal = submitted[..at].count(seen => seen >= least) - above
+
     invariant positions.size <= at and every kept in positions { 0 <= kept < at }
     invariant positions.sum(kept => submitted[kept])
       == positions.size * least + excess(submitted[..at], least)
     invariant if ties >= 0 {
-      ties_left
-          == length
-            - submitted.count(each => each > least)
-            + submitted[..at].count(each => each > least)
-            - positions.size
-        and ties_left == max(
-          ties
-            + submitted[..at].count(each => each > least)
-            - submitted[..at].count(each => each >= least),
-          0,
-        )
+      ties_left == max(ties - equal, 0) and positions.size == above + ties - ties_left
     }
 
     if item > least {

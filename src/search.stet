@@ -1,6 +1,6 @@
 // The search for the smallest failing vector. It tries one move at a time, in rounds, and keeps
 // each one after which the vector still fails. It ends after a round in which it kept none.
-// With limits, it has only one attempt, which goes straight to the result.
+// If its limits rule anything out, it makes only one attempt, which goes straight to the result.
 //
 // A Search holds all that decides what happens next, and nothing here uses a clock or a random
 // number. That's what lets a saved one go on exactly as it would have.
@@ -34,8 +34,8 @@ pub Search is store.Row
 pub fn Search.start(property: Property, take vector: List<Int>, limits: Limits? = none) -> Search? {
   claim (result is not none)
     == (breaks(old vector, property) and if limits is some(given) { keeps(old vector, given) })
-  claim if result is some(search) { search.property == property and search.limits == limits }
-  claim if result is some(search) { search.is_start_of(old vector) }
+  claim if result is some(search) { search.property == property and search.vector == old vector }
+  claim if result is some(search) { search.limits == limits and search.is_start_of(old vector) }
 
   if limits?.first_breach(vector) is not none or property.holds_for(vector) { return none }
   Search { property, limits, next_move: moves.first_move(vector.size), vector }
@@ -113,6 +113,7 @@ fn Search.attempt(edit self) {
   }
 }
 
+// Ends the search, and frees its vector, since its job has the same one as `submitted`.
 fn Search.solve(edit self, limits: Limits) {
   proved require @outline is none and @limits == limits
 

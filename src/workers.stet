@@ -132,7 +132,7 @@ fn save(edit state: State, edit tx: Tx, slice: Slice, progress: Progress) {
   job = access.as_worker(slice.team).open(stored)
   if job.search != progress.saved { return }
 
-  tx.allow_when_full()  // The row only gets smaller.
+  tx.allow_when_full()  // The row only gets smaller, but for a few numbers.
   moved_on = Job { ..job, search: progress.reached, waiting_since: tx.now }
   state.jobs.put(key, Private(slice.team, moved_on))
 }
