@@ -35,6 +35,28 @@ A script then submits a case, and polls until `status` is `done`. Here the `resu
     sleep 1
     curl -s $api/teams/$team/jobs/$job --oauth2-bearer $key
 
+## Shrinking within limits
+
+Give a case `limits` to get a result that your tests could have made. Each field is optional.
+
+| Field | |
+|-|-|
+| `min_length` | The vector has at least that many items, from 0 to 100,000 |
+| `min_item`, `max_item` | Every item lies between them, ends included |
+| `only_submitted` | If true, shrinking only removes items, so the rest keep their values and order |
+
+Here the `result` is `[20, 40, 40]`, the smallest failing vector that keeps the limits:
+
+    case='{"property": {"name": "sum_under_bound", "bound": 100}, "vector": [30, 25, 40, 12, 33],
+           "limits": {"min_item": 1, "max_item": 40}}'
+
+With `"limits": {"only_submitted": true}`, it's `[30, 40, 33]`, and the job's `positions` are
+`[0, 2, 4]`: where each of those was in the submitted vector. Such a result has as few items as can
+fail and keep the limits. For `sum_under_bound` they're the largest, taking the earliest of equal ones.
+For the other properties they're the earliest stretch of consecutive items that fails.
+
+The submitted vector has to keep its own limits, or it gets 422 `outside_limits`.
+
 ## The API
 
 | Property | It holds when |
@@ -54,14 +76,15 @@ A script then submits a case, and polls until `status` is `done`. Here the `resu
 | `PUT`, `DELETE /teams/:team/members/:id` | Member | Add and remove someone, by the `id` that they get from `/me` |
 | `POST`, `GET /teams/:team/keys` | Member | Make a key from a `label`, and list them. A key is shown only once |
 | `DELETE /teams/:team/keys/:id` | Member | Revokes a key |
-| `POST /teams/:team/jobs` | Member or key | Takes `property`, `vector` and an optional `label`, and gives the job |
-| `GET /teams/:team/jobs` | Member or key | The newest first. Takes `limit`, and a page's `next` as `from` |
+| `POST /teams/:team/jobs` | Member or key | Takes `property`, `vector`, and optional `limits` and `label`, and gives the job |
+| `GET /teams/:team/jobs` | Member or key | The newest first. Takes `limit`, and a page's `next` as `from`. A page ends early rather than hold results of over 100,000 items in all |
 | `GET`, `DELETE /teams/:team/jobs/:id` | Member or key | Show and delete a job, finished or not |
 | `GET /teams/:team/jobs/:id/vectors` | Member or key | The vector as `submitted`, and the `smallest_so_far` |
 
-A job's `status` is `shrinking` or `done`, and its `result` is null until it's done. `attempts` counts
-the moves that were tried, and `steps` those that shrank the vector. A write that repeats an
-`idempotency-key` header is done only once. NOTES.md has the limits and the smaller rules.
+A job's `status` is `shrinking` or `done`, and its `result` is null until it's done. So are its
+`positions`, which stay null without `only_submitted`. `attempts` counts the moves that were tried,
+and `steps` those that shrank the vector. A write that repeats an `idempotency-key` header is done
+only once. NOTES.md has the size limits and the smaller rules.
 
 ## How much teams can keep
 
@@ -75,7 +98,8 @@ the moves that were tried, and `steps` those that shrank the vector. A write tha
 A case that leaves its team within its allowance is accepted, even past the shared limit. Any other
 that would leave the service past the shared limit gets 507 `service_full`, and makes no job.
 Deleting a job or a team frees its room at once. The limit goes by what's stored, and only refuses
-new cases, so jobs that are already past it still finish, and can be read and deleted.
+new cases, so jobs that are already past it still finish, and can be read and deleted. Results and
+positions don't count, and a long one takes no more room than a short one.
 
 With 512 MB, one team alone can reach its quota, and with the shared limit reached there's room for
 101 teams' whole allowances. An account can be in 100 teams, so one account can't lock another out.
@@ -88,25 +112,31 @@ Data from before the shared limit may have filled it already, and then only case
 The proofs leave out running out of memory, and a count of attempts past 2^56. They take the server
 library's word for what its tables do, who the caller is, and which keys are a team's live ones.
 
-**The search,** for every vector and every property in the catalog:
+**The search,** for every vector, any limits and every property in the catalog:
 
-- A search starts just when the vector fails its property, and its vector fails it at every step.
+- A search starts just when the vector fails its property and keeps its limits, and its vector does
+  both at every step.
 - Each step makes the vector smaller, and nothing else changes it. So one that can't shrink comes
   back unchanged.
-- Every search ends, and no vector smaller than its result fails the property.
+- Every search ends. Without `only_submitted`, no vector that keeps the limits and is smaller than
+  the result fails the property.
+- With `only_submitted`, no smaller number of the submitted items fails and keeps the limits. Which
+  of the equally short results it gives is only tested.
 - Resuming after a slice of any size, from any step, ends with the same vector and counts as the
   uninterrupted run.
 
 **Saved jobs,** for every route and worker, including those added later:
 
-- A new job starts from its submitted vector. From then on that vector, its property, its label and
-  its submission time stay the same, its smallest vector so far only gets smaller, and a finished
-  job isn't edited.
+- A new job starts from its submitted vector. From then on that vector, its property, its limits,
+  its label and its submission time stay the same, its smallest vector so far only gets smaller, and
+  a finished job isn't edited.
 - Every saved step is one that the uninterrupted run from that job's submitted vector goes through.
   This is proved from an empty store on, and nothing checks it of rows that an older build saved.
-- A job is shown with its own property, label and submission time, and has a `result` just when its
-  search is done. That result, with its `steps` and `attempts`, is the uninterrupted run's.
-  `smallest_so_far` is the saved step's vector.
+- A job is shown with its own property, limits, label and submission time, and has a `result` just
+  when its search is done. That result, with its `positions`, `steps` and `attempts`, is the
+  uninterrupted run's. `smallest_so_far` is the saved step's vector.
+- A job has `positions` just when it's done and has `only_submitted`. They increase, and its result is
+  exactly the submitted items at them.
 
 These stop at the rows in memory and at a reply's fields. Reading a request into a job, writing rows
 to disk, loading them and writing JSON are only tested. So is that the workers get to every job.
@@ -135,6 +165,10 @@ to disk, loading them and writing JSON are only tested. So is that the workers g
 - **Saving and loading.** Every step of extreme cases of each property, and generated steps, come
   back exactly from a store's journal and its snapshot. Between restarts, a job shows only the
   uninterrupted run's steps. Accepted cases are finished through crashes, power losses and a bad disk.
+- **Limits.** Results and positions match a search by brute force on small vectors. Refusals, their
+  order and where a page ends are tested, and so is that a case with no limits takes the steps that it
+  did before there were any. On the built server, the longest results are done within 10 seconds, and
+  so is another team's job during a flood of them.
 - **Turns.** In simulation, every team gets its share of slices during a flood, and the work of taking
   turns grows no faster than the number of teams. On the built server, a job that's submitted behind
   1,000 of another team's finishes before the newest 200 of those are half done, and one behind 600
@@ -142,7 +176,8 @@ to disk, loading them and writing JSON are only tested. So is that the workers g
   and kills it.
 - **Room.** Generated submissions, deletions and restarts get the answers that a plain count gives.
   On the built server with 512 MB, a team uses its allowance after another account's 100 teams take
-  all they can, and 101 teams use theirs with the shared limit reached, even if the workers fall behind.
+  all they can, and 101 teams use theirs with the shared limit reached, even if the workers fall behind
+  or the results are long.
 - **Access.** No route shows or changes another team's data, or tells an outsider that a case was
   submitted, except that 507 `service_full` shows when all teams together have reached the limit. Only
   members make, list and revoke keys, and revoked keys and removed members lose access.

@@ -71,6 +71,7 @@ fn view(id: Str, job: Job) -> JobView {
       and Search.start(result.property, job.submitted, result.limits) returns some(start)
       and run_to_end(start) returns whole {
     vector == whole.smallest_so_far(job.submitted)
+      and result.positions == whole.positions(job.submitted)
       and result.steps == whole.steps
       and result.attempts == whole.attempts
   }

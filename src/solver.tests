@@ -88,6 +88,7 @@ test "a sum keeps its largest items, and the earliest of equal ones" {
   expect picked(sum_under(100), 0, [60, 60, 3, 100]) == ([100], [3])
   expect picked(sum_under(100), 0, [45, 60, -7, 45, 3]) == ([45, 60], [0, 1])
   expect picked(sum_under(100), 4, [45, 60, -7, 45, 3]) == ([45, 60, 45, 3], [0, 1, 3, 4])
+  expect picked(sum_under(100), 0, [30, 25, 40, 12, 33]) == ([30, 40, 33], [0, 2, 4])
   expect picked(sum_under(0), 0, [5, -2]) == ([], [])
   expect picked(sum_under(lowest), 3, [lowest, highest, lowest, highest])
     == ([lowest, highest, highest], [0, 1, 3])

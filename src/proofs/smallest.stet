@@ -2,7 +2,7 @@
 // improve. For any other failing vector, some move helps, and a round tries that move.
 //
 // This holds for today's catalog. A new property needs its cases here, or to be left out of the
-// first lemma.
+// first lemma. proofs/solving.stet has the reasons for a search with limits.
 part of search
 
 pub proof fn nothing_smaller_fails(
