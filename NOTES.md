@@ -14,6 +14,8 @@
 9. A case that was accepted is never dropped to make room.
 10. My result, and every smallest vector so far, keeps the limits that I gave.
 11. With `only_submitted`, the result is exactly my submitted items at `positions`.
+12. My wait ends as soon as my job is done, and never lasts much longer than I asked.
+13. Waiting changes nothing about my job: it ends with the same result, positions, steps and attempts.
 
 ## Other rules
 - Items are 64-bit signed integers, and sums are exact.
@@ -61,4 +63,10 @@
   old.
 - An outsider gets 404 for anything of a team's.
 - A member's sessions, or a team's keys together, can have 128 requests open at once, and get 429
-  past that.
+  past that. Requests that are waiting for a job count.
+- A bad `wait`, even an empty one, gets 400 before any 404.
+- A wait ends with 404 if its team is deleted, its member is removed or its key is revoked. If its
+  session has ended meanwhile, it gets 401 in place of the job.
+- When the service is told to stop, every wait ends at once, with 200 and the job as it stands.
+- For each 8 MiB of the memory limit, 21 requests can wait at once, so 1,344 with 512 MB. Past that,
+  each team can start one more wait, and its others are answered at once, as with `wait=0`.
