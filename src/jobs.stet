@@ -16,15 +16,20 @@ import ./outlines { is_picked }
 import ./room
 import ./search { Search, ends_as_its_run_does, run_to_end, step_is_true_to_its_case }
 import ./state { database, Job, Label, State, Vector }
+import ./waiting
 import ./workers
 
 pub fn add_routes(edit router: http.Router<Text>) {
   // These are the only routes that take a team's key. "_" stands for a member's session.
   router.with(http.Options { caller_kinds: ["_", "team_key"] }, group => {
     group.read("GET /teams/:team/jobs", list)
-    group.read("GET /teams/:team/jobs/:id", show)
     group.read("GET /teams/:team/jobs/:id/vectors", show_vectors)
     group.write("DELETE /teams/:team/jobs/:id", delete)
+
+    // With a time limit of its own, a request that waits takes none of the other routes' slots.
+    group.with(http.Options { time_limit: 30s }, long => {
+      long.read("GET /teams/:team/jobs/:id", show)
+    })
 
     // This has room for the longest vector of the longest numbers, even with one on each line.
     group.with(http.Options { max_body: 4 << 20 }, large => {
@@ -239,9 +244,33 @@ fn count_that_fit(lengths: [Size]) -> Size {
   lengths.size
 }
 
-fn show(caller: SignedIn<Text>, request: Request, team: Str, id: Str) -> JobView {
+type WaitSeconds = Int where 0 <= it <= 20
+data Patience is http.Query { wait: WaitSeconds = 0 }
+
+fn show(caller: SignedIn<Text>, request: Request, team: Str, id: Str, asked: Patience) -> JobView {
+  if asked.wait > 0 {
+    waiting.hold_while(Duration.from_seconds(asked.wait), () => {
+      is_shrinking(database.state(), database.members(), caller, team, id)
+    })
+  }
+
   accounts = database.members()
   database.read(request, state => one_job(state, accounts, caller, team, id))
+}
+
+fn is_shrinking(
+  state: State,
+  accounts: Members,
+  caller: SignedIn<Text>,
+  team: Str,
+  id: Str,
+) -> Bool {
+  claim if succeeds {
+    state.job(team, id) is some(job) and result == not job.search.is_done()
+  }
+
+  viewer = access.as_member_or_key(state, accounts, caller, team)
+  error.found(state.jobs.read((team, id), stored => not viewer.open(stored).search.is_done()))
 }
 
 fn one_job(state: State, accounts: Members, caller: SignedIn<Text>, team: Str, id: Str) -> JobView {

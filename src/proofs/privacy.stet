@@ -3,9 +3,10 @@
 part of jobs
 
 // Every GET route that reads jobs, with its inputs besides the team. Add a case for each new one.
-pub type Get = page(Wanted) | job(id: Text) | vectors(id: Text)
+// `wait` is the test that decides whether a request for a job is held.
+pub type Get = page(Wanted) | job(id: Text) | wait(id: Text) | vectors(id: Text)
 
-type Outcome = page(JobPage) | job(JobView) | vectors(Vectors) | refused(error.Error)
+type Outcome = page(JobPage) | job(JobView) | wait(Bool) | vectors(Vectors) | refused(error.Error)
 
 fn outcome_of(
   state: State,
@@ -18,6 +19,7 @@ fn outcome_of(
     match get {
       :page(wanted) => Outcome.page(job_page(state, accounts, caller, team, wanted))
       :job(id) => Outcome.job(one_job(state, accounts, caller, team, id))
+      :wait(id) => Outcome.wait(is_shrinking(state, accounts, caller, team, id))
       :vectors(id) => Outcome.vectors(vectors_of(state, accounts, caller, team, id))
     }
   } catch refusal {
