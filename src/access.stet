@@ -5,6 +5,7 @@ import server/api_keys
 import server/http { SignedIn }
 import server/members { Members }
 import server/private_rows { Private, Reader }
+import server/rules
 import server/saved_state { Tx }
 import ./state { State, is_by_key_of }
 
@@ -37,6 +38,15 @@ pub fn as_member_or_key(
   key_team = api_keys.team_of(accounts, caller) else return as_member(state, caller, team)
   if key_team != team { fail error.not_found() }
   Viewer { reader: private_rows.read_as(team) }
+}
+
+// For a member whose request has waited, since they may have logged out meanwhile. A revoked key is
+// turned away by `as_member_or_key`.
+pub fn check_session(accounts: Members, caller: SignedIn<Text>) {
+  if api_keys.team_of(accounts, caller) is not none { return }
+  if not accounts.list_sessions(rules.caller(caller)).any(session => session.is_current) {
+    fail error.new(401, "the session has ended")
+  }
 }
 
 // For a change that only a team's members may make. It asks about `tx.user_id`, as State.rules

@@ -255,7 +255,9 @@ fn show(caller: SignedIn<Text>, request: Request, team: Str, id: Str, asked: Pat
   }
 
   accounts = database.members()
-  database.read(request, state => one_job(state, accounts, caller, team, id))
+  job = database.read(request, state => one_job(state, accounts, caller, team, id))
+  if asked.wait > 0 { access.check_session(accounts, caller) }
+  job
 }
 
 fn is_shrinking(

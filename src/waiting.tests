@@ -1,9 +1,9 @@
-import server/scenarios {
-  Reply, TestClient, becomes_true, send_sigterm, set_disk_fault, start, wait,
-}
+import server/scenarios { Reply, TestClient, day, send_sigterm, set_disk_fault, start, wait }
 import ./catalog { Limit, Property }
 import ./limits { Limits }
-import ./scenes { create_team, limited_json, new_key, sign_up, submit_case, with_server }
+import ./scenes {
+  add_to_team, create_team, limited_json, log_in, new_key, sign_up, submit_case, with_server,
+}
 
 with scenarios
 
@@ -136,6 +136,46 @@ test "a wait ends with 404 when its job or its team is deleted" {
 
     again = timed_get(ann, "{job}?wait=20")
     expect again.reply.status() == 404 and again.took < at_once
+  })
+}
+
+test "a wait ends with 404 when its key is revoked or its member is removed" {
+  is_by_key = each(false, true)
+  with_slow_job((ann, _, team, job) => {
+    bo = sign_up("bo")
+    (waiter, way_in) = if is_by_key {
+      new_key(ann, team)
+    } else {
+      (copy bo, add_to_team(ann, team, bo))
+    }
+
+    expect reply_after(waiter, job, () => { expect ann.delete(way_in).status() == 204 }).status()
+      == 404
+  })
+}
+
+test "a session that logs out during its wait isn't given the job, but the member's other one is" {
+  with_slow_job((ann, _, _, job) => {
+    leaving = log_in("ann")
+    (left, stayed, _) = tasks.all(
+      () => leaving.get("{job}?wait=20"),
+      () => timed_get(ann, "{job}?wait=20"),
+      () => {
+        wait(1s)
+        expect leaving.post("/logout", "").status() == 204
+      },
+    )
+
+    expect left.status() == 401 and left.text_at("error") == leaving.get(job).text_at("error")
+    expect stayed.is_done()
+  })
+}
+
+test "a session from days ago, and from before a restart, can still wait" {
+  with_slow_job((ann, _, _, job) => {
+    wait(day * 3)
+    start([])
+    expect timed_get(ann, "{job}?wait=20").is_done()
   })
 }
 
