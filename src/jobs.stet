@@ -26,7 +26,7 @@ pub fn add_routes(edit router: http.Router<Text>) {
     group.read("GET /teams/:team/jobs/:id/vectors", show_vectors)
     group.write("DELETE /teams/:team/jobs/:id", delete)
 
-    // With a time limit of its own, a request that waits takes none of the other routes' slots.
+    // With a time limit of its own, a request that waits takes none of the short requests' slots.
     group.with(http.Options { time_limit: 30s }, long => {
       long.read("GET /teams/:team/jobs/:id", show)
     })
@@ -249,7 +249,7 @@ data Patience is http.Query { wait: WaitSeconds = 0 }
 
 fn show(caller: SignedIn<Text>, request: Request, team: Str, id: Str, asked: Patience) -> JobView {
   if asked.wait > 0 {
-    waiting.hold_while(Duration.from_seconds(asked.wait), () => {
+    waiting.hold_while(team, Duration.from_seconds(asked.wait), () => {
       is_shrinking(database.state(), database.members(), caller, team, id)
     })
   }

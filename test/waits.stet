@@ -1,0 +1,114 @@
+// Tries waits on the built server, for what a simulation can't show: real time, more waits than
+// there's room for, and the longest result. The scripts run side by side, so src/waiting.tests has
+// the quarter of a second, and these allow a whole one.
+import exec
+import json
+import tasks
+import web
+import ./helpers {
+  Job, Script, case_json, check, limited_json, longest, new_team, sign_up, start, stop, sum_under,
+}
+
+const max_lateness = 1s
+const crowd_teams = 14
+const waits_each = 120  // Together they're more than the 1,536 long requests that 512 MB allows.
+
+fn start_slow(data: Setting) -> exec.Child {
+  start([
+    exec.EnvVar { name: "DATA", value: data },
+    exec.EnvVar { name: "STET_MEMORY", value: "512M" },
+    exec.EnvVar { name: "WORKERS", value: "1" },
+    exec.EnvVar { name: "SLICE_ATTEMPTS", value: "1" },
+  ])
+}
+
+// Submits 200 cases, and returns the last one's id.
+fn slow_job(script: Script) -> Text {
+  case = case_json(sum_under(100_000), List.filled(1_000, 100))
+  _ = tasks.map_index(199, max_tasks: 8, _ => script.submit(case))
+  script.submit(case)
+}
+
+data Waited { job: Job, took: Duration }
+
+fn wait_for(script: Script, id: Str, seconds: Int) -> Waited {
+  sent_at = Clock.monotonic()
+  path: Url = "/teams/{script.team}/jobs/{id}?wait={seconds}"
+  job = json.decode<Job>(script.api.request(path, web.Request { timeout: 60s }).body)
+  took = Clock.monotonic() - sent_at
+  check(took < Duration.from_seconds(seconds) + max_lateness, "a wait doesn't outlast its time")
+  Waited { job, took }
+}
+
+// A slow machine may need several waits.
+fn result_of(script: Script, id: Str) -> Job {
+  for _ in 0..15 {
+    waited = wait_for(script, id, 20)
+    if waited.job.result is not none { return waited.job }
+    check(waited.took >= 20s, "a wait doesn't end early")
+  }
+
+  panic("a job didn't finish")
+}
+
+fn check_slow_job() {
+  server = start_slow("slow")
+  ann = new_team(sign_up("ann"))
+  id = slow_job(ann)
+  (short, long, done_at) = tasks.all(
+    () => wait_for(ann, id, 1),
+    () => tasks.map_index(2, _ => (result_of(ann, id), Clock.monotonic())),
+    () => {
+      while ann.job(id).result is none { _ = tasks.sleep(20ms) }
+      Clock.monotonic()
+    },
+  )
+
+  check(short.job.result is none and short.took >= 1s, "a short wait runs out")
+  for (job, came_at) in long {
+    check(job.result == some([100_000]) and job.attempts == 151, "waiting doesn't change a job")
+    check(came_at < done_at + max_lateness, "a wait ends when its job does")
+  }
+
+  stop(server)
+}
+
+fn check_crowd() {
+  server = start_slow("crowd")
+  cy = sign_up("cy")
+  crowd = List.filled_by(crowd_teams, _ => new_team(cy))
+  ann = new_team(sign_up("ann"))
+  (ids, own) = (crowd.map(script => slow_job(script)), slow_job(ann))
+  (waits, _) = tasks.all(
+    () => tasks.map_index(crowd_teams * waits_each, max_tasks: crowd_teams * waits_each, i => {
+      _ = tasks.sleep(1ms * i)  // so that they don't overflow the listener's backlog
+      wait_for(crowd[i % crowd_teams], ids[i % crowd_teams], 10)
+    }),
+    () => {
+      _ = tasks.sleep(5s)
+      _ = tasks.map_index(8, _ => wait_for(ann, own, 0))
+      check(wait_for(ann, own, 1).took >= 1s, "a team can wait among another account's crowd")
+    },
+  )
+
+  held = waits.count(waited => waited.took >= 10s)
+  check(1_344 <= held <= 1_344 + crowd_teams, "as many requests wait as there's room for")
+  stop(server)
+}
+
+fn check_longest_result() {
+  server = start([exec.EnvVar { name: "STET_MEMORY", value: "512M" }])
+  ann = new_team(sign_up("ann"))
+  vector = List.filled_by(longest, i => Int.max_value() - i)
+  id = ann.submit(limited_json(sum_under(0), vector, `{"min_length":99999,"only_submitted":true}`))
+  are_whole =
+    tasks.map_index(16, _ => result_of(ann, id).result == some(copy vector[..longest - 1]))
+  check(are_whole.all(is_whole => is_whole), "several waits each get the longest result")
+  stop(server)
+}
+
+fn main() {
+  check_slow_job()
+  check_crowd()
+  check_longest_result()
+}
