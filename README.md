@@ -28,12 +28,16 @@ Sign up, and make a team and a key for its CI:
     team=$(curl -s $api/teams --oauth2-bearer $token --json '{"name": "Checkout"}' | field id)
     key=$(curl -s $api/teams/$team/keys --oauth2-bearer $token --json '{"label": "ci"}' | field key)
 
-A script then submits a case, and polls until `status` is `done`. Here the `result` is `[100]`.
+A script then submits a case, and waits for it to be done. Here the `result` is `[100]`.
 
     case='{"property": {"name": "sum_under_bound", "bound": 100}, "vector": [60, -7, 60, 3]}'
     job=$(curl -s $api/teams/$team/jobs --oauth2-bearer $key --json "$case" | field id)
-    sleep 1
-    curl -s $api/teams/$team/jobs/$job --oauth2-bearer $key
+    curl -s "$api/teams/$team/jobs/$job?wait=20" --oauth2-bearer $key
+
+`wait` is a whole number of seconds, from 0 to 20. The reply is held until the job is done or that
+time has passed, and then shows the job as it stands. If its `status` is still `shrinking`, ask again.
+If the job is deleted meanwhile, the wait ends with 404. A service that's stopping, or that has no room
+for more waits, answers early.
 
 ## Shrinking within limits
 
@@ -78,7 +82,7 @@ The submitted vector has to keep its own limits, or it gets 422 `outside_limits`
 | `DELETE /teams/:team/keys/:id` | Member | Revokes a key |
 | `POST /teams/:team/jobs` | Member or key | Takes `property`, `vector`, and optional `limits` and `label`, and gives the job |
 | `GET /teams/:team/jobs` | Member or key | The newest first. Takes `limit`, and a page's `next` as `from`. A page ends early rather than hold results of over 100,000 items in all |
-| `GET`, `DELETE /teams/:team/jobs/:id` | Member or key | Show and delete a job, finished or not |
+| `GET`, `DELETE /teams/:team/jobs/:id` | Member or key | Show and delete a job, finished or not. `GET` takes `wait` |
 | `GET /teams/:team/jobs/:id/vectors` | Member or key | The vector as `submitted`, and the `smallest_so_far` |
 
 A job's `status` is `shrinking` or `done`, and its `result` is null until it's done. So are its
@@ -150,9 +154,17 @@ to disk, loading them and writing JSON are only tested. So is that the workers g
 - A team always has a membership, though it may be a deleted account's that is about to be removed.
   No membership or job outlives its team.
 - Adding, changing or deleting a team's job makes no difference to an outsider's reply or refusal
-  when they ask for any job, any job's vectors, or that team's list. Any other team's list holds only
-  that team's jobs, but its order and paging are only tested. This trusts each handler to pass on
-  the real caller, and says nothing of timing or of other routes.
+  when they ask for any job, any job's vectors, or that team's list, or to the test that decides
+  whether they're kept waiting for a job. Any other team's list holds only that team's jobs, but its
+  order and paging are only tested. This trusts each handler to pass on the real caller, and says
+  nothing else of timing, or of other routes.
+
+**Waiting:**
+
+- When a wait finds its job, it takes it to be shrinking just when its saved search isn't done. How
+  soon the wait ends is only tested.
+- The route that waits saves nothing, which the compiler checks. What's proved above of a job's result,
+  `positions`, `steps` and `attempts` holds whether or not anyone waited.
 
 **The shared limit,** for every route and worker:
 
@@ -174,6 +186,11 @@ to disk, loading them and writing JSON are only tested. So is that the workers g
   1,000 of another team's finishes before the newest 200 of those are half done, and one behind 600
   other teams gets turns while they're still going. test/run.stet also sends it the longest vectors,
   and kills it.
+- **Waits.** In simulation, a wait ends within a quarter of a second of its time running out, its job
+  ending or being deleted, its key being revoked, its member being removed, or the service being told
+  to stop. A session that has logged out isn't given the job. On the built server, with a second's
+  leeway, waits end on time even when there are more than there's room for, and another team can still
+  read and wait.
 - **Room.** Generated submissions, deletions and restarts get the answers that a plain count gives.
   On the built server with 512 MB, a team uses its allowance after another account's 100 teams take
   all they can, and 101 teams use theirs with the shared limit reached, even if the workers fall behind
