@@ -124,8 +124,8 @@ library's word for what its tables do, who the caller is, and which keys are a t
   back unchanged.
 - Every search ends. Without `only_submitted`, no vector that keeps the limits and is smaller than
   the result fails the property.
-- With `only_submitted`, no smaller number of the submitted items fails and keeps the limits. Which
-  of the equally short results it gives is only tested.
+- With `only_submitted`, no shorter choice of the submitted items fails and keeps the limits. Which
+  of the equally short ones it gives is only tested.
 - Resuming after a slice of any size, from any step, ends with the same vector and counts as the
   uninterrupted run.
 
@@ -135,42 +135,44 @@ library's word for what its tables do, who the caller is, and which keys are a t
   its label and its submission time stay the same, its smallest vector so far only gets smaller, and
   a finished job isn't edited.
 - Every saved step is one that the uninterrupted run from that job's submitted vector goes through.
-  This is proved from an empty store on, and nothing checks it of rows that an older build saved.
 - A job is shown with its own property, limits, label and submission time, and has a `result` just
   when its search is done. That result, with its `positions`, `steps` and `attempts`, is the
   uninterrupted run's. `smallest_so_far` is the saved step's vector.
 - A job has `positions` just when it's done and has `only_submitted`. They increase, and its result is
   exactly the submitted items at them.
 
-These stop at the rows in memory and at a reply's fields. Reading a request into a job, writing rows
-to disk, loading them and writing JSON are only tested. So is that the workers get to every job.
+These proofs start from an empty store. For a job that an older build saved, nothing checks that its
+step or its result is the uninterrupted run's. Reading a request, saving to disk, loading and writing
+JSON are only tested. So is that the workers get to every job.
 
 **Keeping teams apart:**
 
 - The check on reading jobs lets in just the team's members and its keys.
 - Only a team's members change who is in it, and only its members and keys add or delete its jobs,
-  by any route. That they're all allowed to is only tested, and so is how a change is matched to one
-  of the team's keys (`is_by_key_of`).
-- A team always has a membership, though it may be a deleted account's that is about to be removed.
-  No membership or job outlives its team.
-- Adding, changing or deleting a team's job makes no difference to an outsider's reply or refusal
-  when they ask for any job, any job's vectors, or that team's list, or to the test that decides
-  whether they're kept waiting for a job. Any other team's list holds only that team's jobs, but its
-  order and paging are only tested. This trusts each handler to pass on the real caller, and says
-  nothing else of timing, or of other routes.
+  by any route. Telling whether a change comes from one of the team's keys is only tested, and so is
+  that no member or key is wrongly refused.
+- A team always has a member, though that may be a deleted account that's about to be removed. No
+  membership or job outlives its team.
+- A team's jobs make no difference to what an outsider is told when they read a job, its vectors or
+  that team's list. Nor do they change whether an outsider's wait finds a job that's still shrinking.
+- A team's list holds only its own jobs. Its order and paging are only tested.
+
+The proofs about reading trust each route to pass on the real caller. They don't cover other routes,
+or how soon a reply comes, which other teams' jobs and waits can change.
 
 **Waiting:**
 
-- When a wait finds its job, it takes it to be shrinking just when its saved search isn't done. How
-  soon the wait ends is only tested.
+- Each time that a wait looks at its job, it's told correctly whether the job is done. That the wait
+  then ends, and that it ends on time, are only tested.
 - The route that waits saves nothing, which the compiler checks. What's proved above of a job's result,
   `positions`, `steps` and `attempts` holds whether or not anyone waited.
 
 **The shared limit,** for every route and worker:
 
-- No job is added without passing the test of the allowance and the shared limit (`lacks_room_for`).
-  That this test gives the right answer is only tested, and so is that a case which fits is accepted.
-- No change both adds a job and removes one, so saving a case never drops another.
+- No job is added without passing the check of the allowance and the shared limit. That the check
+  gives the right answer is only tested. So is that a case which fits is accepted: nothing proves that
+  there's memory left for your allowance.
+- The change that saves a case never deletes another job.
 
 ## What's tested, or checked as it runs
 
