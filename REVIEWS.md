@@ -75,3 +75,63 @@ README.md or NOTES.md names each of these. I tried them, and they could hurt a u
 - A million jobs saved by the build from before the shared limit. They open, and a job can be read,
   submitted and deleted.
 - A small job during a flood of 400 of the longest cases, which took 0.33 s at worst.
+
+## 2027-01-07, a second review, at 6aa3e32
+
+I looked where the first review didn't: accounts, keys, upgrades, failing storage and slow clients.
+I found one more bug, and saw no wrong result, lost job or panic. All of it ran on the built server.
+The code hasn't changed, so the three bugs above are still open. I didn't run them again.
+
+### The bug
+
+**4. With the memory full, a deleted account's teams stay, and their keys go on working.**
+
+- Input: `STET_MEMORY=512M`. Account A makes two teams, each with a key and no other member. The first
+  submits 1,000 sevens 10,000 times, for `no_equal_neighbors`, and the second submits `[4, 9, 9]`.
+  About 300 teams of four other accounts then fill the memory with their allowances: 100,000 sevens
+  each, and then cases of 1,000 until one gets 507 `memory`. A sends `DELETE /me`, and gets 204.
+- Right: within seconds both teams are gone with their jobs, their keys get 401, and their room is
+  free. NOTES.md says that a team goes with its last member's account. Its way to delete a large team
+  from a full service, by deleting some jobs first, isn't open to a member who no longer exists.
+- Seen: after five minutes both keys still listed their teams' jobs, and the small team's key
+  submitted a new case (201). Nobody was left who could revoke them. The room wasn't freed, so a team
+  with no jobs got 507 `memory` for 100,000 sevens. Both keys still worked after a restart. That was so
+  in all of three runs. The teams went only once other people had deleted 8 to 10 teams of their own,
+  or someone else had deleted an account. So delete no other account when you try it.
+
+### For the owner to decide
+
+- **A stranger who knows your id can spoil your retries.** NOTES.md names the rule. A member submitted
+  a case with an `idempotency-key`, and another account added them to a team of its own and removed
+  them. The member's repeat got 409 `already_done`, with no job id. Should a removal withhold only
+  that team's replies?
+- **A repeat with another of the team's keys makes a second job,** as when CI retries after its key is
+  replaced. README.md says only that a repeat "is done only once". Should that go by the team, or
+  should README.md say that it goes by the caller?
+- **A burst can get 503 within the allowance.** With 512 MB and one team at its quota, 100 empty teams
+  each sent 100,000 random 64-bit numbers at the same moment. 19 got 503, and one got 500 `unsure`.
+  None of those made a job. It's the server library holding off callers, but README.md says that such
+  a case is accepted. Should it tell scripts to retry?
+- **`/healthz` says `ok` while nothing can be saved.** With the data folder removed or replaced, every
+  case got 503, and it still gave 200. Should it fail then?
+
+### What I tried that was right
+
+- Odd names of accounts, teams and keys, near misses of a member's id, a key's id as a member, a key on
+  the members' routes, revoking another team's key, and signing up with a deleted account's name.
+- Making a key and deleting an account over ten minutes after logging in, and after a restart, with no
+  password, a wrong one and the right one.
+- 60 races in which a team's two members left, removed each other or deleted their accounts, 15 of them
+  followed by a kill. No team or key outlived its last member.
+- An upgrade from the build before limits, killed with 207 of 256 jobs under way. Results and counts
+  matched that build's uninterrupted ones. Its data at the shared limit opens in 512 MB too.
+- One account's 100 teams taking all that they can, with random 64-bit numbers and 200-byte labels, at
+  seven lengths from 400 to 100,000. Another team's allowance fitted, before and after a kill.
+- One team's floods of lists, long results and refused cases, from up to 120 connections. Another team
+  was always served within a second. With a stalled upload or an unread reply from each of 100 teams,
+  its longest case took 5 s at worst.
+- Saves that fail for a while, by a limit on the file's size. All 386 accepted jobs then finished, with
+  the right result and `attempts`. I didn't try a disk that's really full.
+- Data reached through a link, and a flipped bit in it, which is refused at the start. No case was
+  accepted into a folder that had been removed or replaced.
+- Bad settings, memory limits down to 32 MB, and a page's `next` after its jobs were deleted.
