@@ -38,6 +38,13 @@ pub fn start(variables: List<exec.EnvVar> = []) -> exec.Child {
   server
 }
 
+pub fn start_in(data: Setting, memory: Setting = "512M") -> exec.Child {
+  start([
+    exec.EnvVar { name: "DATA", value: data },
+    exec.EnvVar { name: "STET_MEMORY", value: memory },
+  ])
+}
+
 pub fn stop(server: exec.Child) {
   // On Windows, :term is a kill.
   stopped = exec.stop(server, :term, 10s)
@@ -56,9 +63,12 @@ pub fn sign_up(name: Str) -> web.Client {
 }
 
 pub fn new_team(founder: web.Client) -> Script {
+  new_key(founder, founder.post_json<Made>("/teams", `{"name":"A team"}`).id)
+}
+
+pub fn new_key(member: web.Client, team: Str) -> Script {
   url = settings.url("URL") else panic("URL isn't set")
-  team = founder.post_json<Made>("/teams", `{"name":"A team"}`).id
-  key = founder.post_json<Key>("/teams/{team}/keys", `{"label":"ci"}`).key
+  key = member.post_json<Key>("/teams/{team}/keys", `{"label":"ci"}`).key
   Script { api: web.Client { site: web.site(url), auth: web.bearer_from_secret(key, url) }, team }
 }
 
@@ -87,6 +97,23 @@ pub fn Script.answer_to(self, case: Str) -> Text {
   } else {
     "{reply.status} {json.decode<Refusal>(reply.body).error}"
   }
+}
+
+// Submits the case with that idempotency-key. Returns the job's id, or none if it got 429.
+pub fn Script.submit_once(self, case: Str, key: Str) -> Text? {
+  request = web.Request { method: "POST", headers: [("idempotency-key", key)], body: :json(case) }
+  sent = @api.send("/teams/{@team}/jobs", request)
+  :response(reply) = sent else panic("there was no reply: {sent}")
+  if reply.status == 429 { return none }
+  if reply.status != 201 { panic("a case with an idempotency-key got {reply.status}") }
+  json.decode<Made>(reply.body).id
+}
+
+// Does that and deletes the job, so that only the write is remembered. Returns false if it got 429.
+pub fn Script.submit_and_delete(self, case: Str, key: Str) -> Bool {
+  id = @submit_once(case, key) else return false
+  check(deletes(@api, "/teams/{@team}/jobs/{id}"), "a job can be deleted")
+  true
 }
 
 // Submits the case until it's refused, and returns how often it was accepted, and the refusal.
@@ -127,7 +154,20 @@ pub fn neighbors_case(vector: List<Int>) -> Text {
   case_json(`{"name":"no_equal_neighbors"}`, vector)
 }
 
+pub fn labeled_case(label: Str) -> Text {
+  property = json.object().put("name", "no_equal_neighbors")
+  json.object().object("property", property).put("vector", [4, 9, 9]).put("label", label).finish()
+}
+
 pub fn sevens(count: Size) -> Text { neighbors_case(List.filled(count, 7)) }
+
+// Checks that the service still has room for this member, their empty team and a newcomer.
+pub fn check_not_locked_out(member: web.Client, script: Script) {
+  id = script.submit_once(sevens(longest), "allowance") else panic("another team got 429")
+  check(script.finished(id).result == some([0, 0]), "another team can use its allowance")
+  _ = new_team(member)
+  _ = sign_up("newcomer")
+}
 
 // Three teams reach the shared limit with cases of `flood_length` items, and 101 others then use
 // their allowances of items, in `cases_each` cases.
