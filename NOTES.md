@@ -10,7 +10,7 @@
 5. Another team's flood of cases doesn't hold up mine.
 6. Only my team's members and its live keys can see, submit or delete its jobs.
 7. My job's label, limits and submission time never change.
-8. However much another account's teams keep, my team can still use its allowance.
+8. Whatever one other account has saved, my team can still use its allowance.
 9. A case that was accepted is never dropped to make room.
 10. My result, and every smallest vector so far, keeps the limits that I gave.
 11. With `only_submitted`, the result is exactly my submitted items at `positions`.
@@ -55,6 +55,8 @@
 - A team's last member can't leave it (409 `last_member`), and a deleted account doesn't count as
   another. If they delete their account, the team is deleted with its jobs and keys. That's done in
   the background, and its keys work until then.
+- 429 `too_many`, for too many writes with an `idempotency-key`, comes after a route's own refusals,
+  and before the 409 of a quota on jobs, teams or members. Deleting a job, key or team gives none back.
 - Once you've left or been removed from any team, repeating an earlier write's `idempotency-key` gets
   409 `already_done` in place of its reply, whichever team it was for.
 - A key belongs to its team, and works after the member who made it has left, until it's revoked.

@@ -87,8 +87,24 @@ The submitted vector has to keep its own limits, or it gets 422 `outside_limits`
 
 A job's `status` is `shrinking` or `done`, and its `result` is null until it's done. So are its
 `positions`, which stay null without `only_submitted`. `attempts` counts the moves that were tried,
-and `steps` those that shrank the vector. A write that repeats an `idempotency-key` header is done
-only once. NOTES.md has the size limits and the smaller rules.
+and `steps` those that shrank the vector. NOTES.md has the size limits and the smaller rules.
+
+## Retrying a write
+
+A burst of long cases may get 503, or 500 `unsure`, even within your allowance. So have scripts send
+an `idempotency-key` header, and retry with the same one. **The write is remembered for 24 hours,**
+and a repeat in that time gets the first reply and isn't done again. Repeats go by the caller, so the
+same header from another member, or with another of the team's keys, is a new write.
+
+**An account can make 25,600 such writes in any 24 hours** with 512 MB, which is 50 for each MiB of the
+memory limit. Past that they get 429 `too_many`, and nothing is done. Repeats, refused writes and those
+without the header don't count.
+
+- A key's writes count as those of the member who made it, in all of their teams together.
+- Keys whose maker is no longer in the team count apart from the maker, and share a second limit of
+  the same size. If that runs out, each team can still make 100 writes a day with such keys, or make a
+  new key.
+- With any amount of memory, one key, or one member's sessions, can make 100,000 at most.
 
 ## How much teams can keep
 

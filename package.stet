@@ -7,4 +7,5 @@ limits src/main.stet
   // `including` lets an operator link a subfolder to another disk, which they name in MORE_DATA.
   may edit ($DATA or data) including $MORE_DATA
   only src/workers may use src/access.as_worker
+  only src/repeats may use saved_state.Database.write
   nobody may use saved_state.Tx.skip_proof

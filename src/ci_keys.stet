@@ -6,6 +6,7 @@ import server/http { Created, Reply, Request, Response, SignedIn }
 import server/members
 import server/verbs { Verbs }
 import ./access
+import ./repeats
 import ./state { database, Name }
 
 pub fn add_routes(edit router: http.Router<Text>) {
@@ -21,6 +22,7 @@ data KeyList is Json { keys: List<api_keys.Key> }
 fn create(caller: SignedIn<Text>, request: Request, team: Str, new: NewKey) -> Response {
   // Check this first too, or a 409 for too many keys would tell an outsider about the team.
   _ = access.as_member(database.state(), caller, team)
+  is_remembered = repeats.has_key(request)
   api_keys.create(
     request,
     caller,
@@ -30,6 +32,7 @@ fn create(caller: SignedIn<Text>, request: Request, team: Str, new: NewKey) -> R
     password_grace: 600s,
     (state, tx, key) => {
       access.permit_member(state, tx, team)
+      if is_remembered { repeats.count(edit state, edit tx, caller) }
       Created(key).respond()
     },
     rights: :team(team),
@@ -42,7 +45,7 @@ fn list(caller: SignedIn<Text>, team: Str) -> KeyList {
 }
 
 fn revoke(caller: SignedIn<Text>, request: Request, team: Str, id: Str) -> Response {
-  database.write(request, caller, (state, tx) => {
+  repeats.write(request, caller, (state, tx) => {
     access.permit_member(state, tx, team)
     api_keys.revoke(edit tx, :team(team), id)
     http.empty(204)

@@ -13,6 +13,7 @@ import ./access
 import ./catalog { Property }
 import ./limits { Limits, keeps }
 import ./outlines { is_picked }
+import ./repeats
 import ./room
 import ./search { Search, ends_as_its_run_does, run_to_end, step_is_true_to_its_case }
 import ./state { database, Job, Label, State, Vector }
@@ -137,6 +138,10 @@ fn Case.if_failing(self) -> FailingCase? {
   FailingCase { label: @label, vector: @vector, start }
 }
 
+fn FailingCase.as_job(self, now: Moment) -> Job {
+  Job { label: @label, submitted: @vector, submitted_at: now, search: @start, waiting_since: now }
+}
+
 // Says why a case isn't a FailingCase.
 fn Case.refusal(self) -> error.Error {
   breach = @limits?.first_breach(@vector)
@@ -149,32 +154,30 @@ fn Case.refusal(self) -> error.Error {
   error.new(422, message, code: "outside_limits")
 }
 
+// An older build remembered the whole JobView, which reads as one of these too.
+data Receipt is Json { id: Text, submitted_at: Moment }
+
 fn submit(caller: SignedIn<Text>, request: Request, team: Str, case: Case) -> Response {
   checked = case.if_failing()  // Other writers needn't wait for this.
   if checked is not none { workers.wait_for_memory(case.vector.size) }
   may_use_reserve = room.may_use_reserve()
-  response = database.write(request, caller, (state, tx) => {
+  saved = repeats.write(request, caller, (state, tx) => {
     access.permit_member_or_key(state, tx, caller, team)
     failing = checked else fail case.refusal()
-    job = Job {
-      label: failing.label,
-      submitted: failing.vector,
-      submitted_at: tx.now,
-      search: failing.start,
-      waiting_since: tx.now,
-    }
-
+    job = failing.as_job(tx.now)
     prove job.search.comes_from(job.submitted)
     id = tx.new_id()
-    created = Created(view(id, job)).respond()
     state.add_job(team, id, job)
     check_room(state, team)
     if may_use_reserve { tx.allow_when_full() }
-    created
+    Created(Receipt { id, submitted_at: tx.now }).respond()
   })
 
   workers.note_job(team)
-  response
+  repeats.created_from(saved, (receipt: Receipt) => {
+    failing = checked else panic("only a failing case is saved")
+    view(receipt.id, failing.as_job(receipt.submitted_at))
+  })
 }
 
 // `state` includes the team's new job.
@@ -309,7 +312,7 @@ fn vectors_of(
 }
 
 fn delete(caller: SignedIn<Text>, request: Request, team: Str, id: Str) -> Response {
-  database.write(request, caller, (state, tx) => {
+  repeats.write(request, caller, (state, tx) => {
     access.permit_member_or_key(state, tx, caller, team)
     if not state.jobs.has((team, id)) { fail error.not_found() }
     state.remove_job(team, id)

@@ -16,6 +16,7 @@ import ./accounts
 import ./catalog
 import ./ci_keys
 import ./jobs
+import ./repeats
 import ./room
 import ./state { database }
 import ./teams
@@ -36,6 +37,7 @@ fn add_routes(edit router: http.Router<Text>, pool: workers.Pool) {
   ci_keys.add_routes(edit router)
   jobs.add_routes(edit router)
   router.background(() => workers.run(pool))
+  router.background(repeats.sweep)
   router.health("/healthz", () => true)
 }
 
@@ -55,9 +57,12 @@ pub fn serve(pool: workers.Pool, shared_limit: room.SharedLimit) {
     logged_params: ["team", "id"],
   }
 
+  store_options = saved_state.Options { idempotency_key_ttl: repeats.remembered_for }
+
   // Check the settings first, since opening the data may upgrade it, and that can't be undone.
   http_config.validate(host)
-  with settings.Given = settings.give(shared_limit), saved_state.Store = database.open() {
+  with settings.Given = settings.give(shared_limit),
+      saved_state.Store = database.open(store_options) {
     cores.each(config.core_count(port), _ => {
       http.serve(
         host,

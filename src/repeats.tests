@@ -1,4 +1,5 @@
 import settings
+import tasks
 import server/scenarios { Call, TestClient, kill, move_clock, start, stored_rows, wait }
 import ./main as service
 import ./room { SharedLimit }
@@ -104,4 +105,94 @@ test "an account's remembered writes are limited, whatever teams and keys it use
 
 test "each kind of write counts toward the remembered writes" {
   expect_limited_to_two([:write_thrice(each(Write.all))])
+}
+
+test "at the limit, a repeat gets its first reply, and a write with no key is done" {
+  with_daily_writes(2, () => {
+    ann = sign_up("ann")
+    team = create_team(ann, "Red")
+    calls = [
+      once(ann, "team").new_request("POST", "/teams", `{"name":"Blue"}`),
+      once(ann, "job")
+        .new_request("POST", "{team}/jobs", case_json(:no_equal_neighbors, [7, 7], "cart")),
+    ]
+
+    // A write that's refused doesn't count, and its own refusal comes first.
+    expect submit_once(ann, "/teams/none", "refused") == 404
+    replies = calls.map(call => call.send())
+    expect replies[0].text_at("name") == "Blue" and replies[1].text_at("label") == "cart"
+    expect submit_once(ann, "/teams/none", "refused") == 404
+
+    wait(1s)
+    start([])
+    for i, call in calls {
+      repeat = call.send()
+      expect repeat.status() == 201 and repeat.body == replies[i].body
+      expect repeat.contains("x-already-done") and not replies[i].contains("x-already-done")
+    }
+
+    expect once(ann, "job").post("{team}/jobs", pair()).text_at("error") == "key_reused"
+    expect once(ann, " ").post("{team}/jobs", pair()).text_at("error") == "odd_key"
+    expect once(ann, "new").post("{team}/jobs", pair()).text_at("error") == "too_many"
+    expect ann.post("{team}/jobs", pair()).status() == 201
+    expect ann.get("{team}/jobs").int_at("jobs.size") == 2
+  })
+}
+
+test "a write is remembered and counted for 24 hours, and then takes no room" {
+  with_daily_writes(1, () => {
+    ann = sign_up("ann")
+    team = create_team(ann, "Red")
+    first = once(ann, "first").new_request("POST", "{team}/jobs", pair())
+    id = first.send().text_at("id")
+    move_clock(24h - 1s)
+    expect first.send().text_at("id") == id and submit_once(ann, team, "second") == 429
+    move_clock(1s)
+    expect first.send().text_at("id") != id and submit_once(ann, team, "second") == 429
+
+    move_clock(24h)
+    wait(2m)
+    expect stored_rows("remembered").is_empty()
+  })
+}
+
+test "when an account's keys race for its last remembered write, one gets it" {
+  with_daily_writes(1, () => {
+    ann = sign_up("ann")
+    teams = List.filled_by(3, _ => create_team(ann, "A team"))
+    scripts = teams.map(team => new_key(ann, team).0)
+    statuses =
+      simulate(only: [], () => tasks.map_index(3, i => submit_once(scripts[i], teams[i], "k")))
+    expect statuses.sorted() == [201, 429, 429]
+  })
+}
+
+// Returns how many more writes with a key this client can make.
+fn use_up(client: TestClient, team: Str) -> Int {
+  for count in 0..1_000 {
+    reply = once(client, "{count}").post("{team}/jobs", pair())
+    if reply.status() == 429 { return count }
+    expect reply.status() == 201
+  }
+
+  panic("there's no limit")
+}
+
+test "someone who has left and the keys that they left behind don't share their remembered writes" {
+  is_ann_first = each(false, true)
+  with_daily_writes(3, () => {
+    (ann, bo) = (sign_up("ann"), sign_up("bo"))
+    own = create_team(ann, "Own")
+    teams = List.filled_by(2, _ => create_team(ann, "Handed over"))
+    scripts = teams.map(team => new_key(ann, team).0)
+    for team in teams {
+      _ = add_to_team(ann, team, bo)
+      expect ann.delete(add_to_team(ann, team, ann)).status() == 204
+    }
+
+    if is_ann_first { expect use_up(ann, own) == 3 }
+    expect use_up(scripts[0], teams[0]) == 103 and use_up(scripts[1], teams[1]) == 100
+    if not is_ann_first { expect use_up(ann, own) == 3 }
+    expect use_up(bo, teams[0]) == 3
+  })
 }

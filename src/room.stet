@@ -13,7 +13,7 @@ pub const quota = Load { jobs: 10_000, items: 10_000_000 }
 pub const allowance = Load { jobs: 100, items: 100_000 }
 
 // `daily_writes` is how many writes with an idempotency-key one account can make in 24 hours.
-pub data SharedLimit { load: Load, daily_writes: Int = system.no_limit }
+pub data SharedLimit { load: Load, daily_writes: Int }
 
 // With 512 MiB this is just over one team's quota, and takes about a quarter of the memory. That
 // leaves as much again for 101 allowances, and room for the jobs that are still shrinking.

@@ -46,8 +46,19 @@ pub JobIndexes is store.Indexes<(Text, Text), Private<Job>> {
   }
 }
 
-// Each key is a team's id, or begins with one. Only access.stet can look inside a Private row.
+// A write that had an idempotency-key. Its key is the budget that it counts toward, its time and an
+// id (see repeats.stet).
+pub data Remembered {}
+pub type RememberedKey = (Text, Moment, Text)
+pub data RememberedIndexes { made_at: store.Index<Moment> }
+
+pub RememberedIndexes is store.Indexes<RememberedKey, Remembered> {
+  fn add_keys(edit self, key: RememberedKey, _write: Remembered) { @made_at.add(key.1) }
+}
+
+// Only access.stet can look inside a Private row.
 pub type State {
+  // Each key of these three is a team's id, or begins with one.
   pub teams: store.Table<Text, Private<Team>> = store.Table(),
   pub seats: store.Table<(Text, Text), Seat, store.InMemory, SeatIndexes> = store.Table(),
   pub jobs: store.Table<(Text, Text), Private<Job>, store.InMemory, JobIndexes> = store.Table(),
@@ -55,6 +66,9 @@ pub type State {
   // All teams' submitted items, or none until a job is first added or removed, as in older data. An
   // index would take memory for each job, which data that's already full doesn't have.
   pub item_count: Size? = none,
+
+  pub remembered: store.Table<RememberedKey, Remembered, store.InMemory, RememberedIndexes> =
+    store.Table(),
 }
 
 pub State is store.Tables
@@ -123,7 +137,7 @@ pub fn State.longest_waiting(self, team: Str, count: Size) -> List<Text> {
 
 pub fn State.remove_team(edit self, edit tx: Tx, team: Str) {
   // A new table won't compile until it's listed here.
-  State { teams: _, seats: _, jobs: _, item_count: _ } = self
+  State { teams: _, seats: _, jobs: _, item_count: _, remembered: _ } = self
   @item_count = as_count(@all_items() - @items_of(team))
   @teams.remove(team)
   _ = @seats.remove_range(:under(team))
@@ -147,7 +161,7 @@ pub State is saved_state.Stored {
   // with a message are quotas, which a request may run into.
   fn rules(before: State, after: State, edit tx: Tx) {
     // A new table won't compile until it's listed here.
-    State { teams, seats, jobs, item_count } = after
+    State { teams, seats, jobs, item_count, remembered: _ } = after
 
     // A row's owner decides who can read it.
     true_owners = teams.all_changes(before.teams, (id, _, row) => (row?.owner else id) == id)
@@ -270,8 +284,11 @@ pub State is saved_state.Stored {
   }
 }
 
-pub fn is_by_key_of(team: Str, tx: Tx) -> Bool {
-  api_keys.list(tx.members, :team(team)).any(key => tx.user_id == "key:{key.id}")
+pub fn is_by_key_of(team: Str, tx: Tx) -> Bool { key_in_use(team, tx) is not none }
+
+// The key that this change is made with, if it's one of the team's.
+pub fn key_in_use(team: Str, tx: Tx) -> api_keys.Key? {
+  api_keys.list(tx.members, :team(team)).first_where(key => tx.user_id == "key:{key.id}")
 }
 
 fn Job.follows(self, earlier: Job) -> Bool {

@@ -3,7 +3,8 @@
 import ./catalog { Limit, Property }
 import ./limits { Limits }
 
-with settings.Given = settings.give(SharedLimit { load: Load { jobs: 10_050, items: 10_200_000 } })
+with settings.Given =
+  settings.give(SharedLimit { load: Load { jobs: 10_050, items: 10_200_000 }, daily_writes: 0 })
 
 // Returns whether the rules let `user_id` make this edit, when Ann is alone in the red team, which
 // has one job.

@@ -5,6 +5,7 @@ import server/http { Created, Reply, Request, Response, SignedIn }
 import server/private_rows { Private }
 import server/verbs { Verbs }
 import ./access
+import ./repeats
 import ./state { database, Name, Seat, Team }
 
 pub fn add_routes(edit router: http.Router<Text>) {
@@ -17,17 +18,20 @@ pub fn add_routes(edit router: http.Router<Text>) {
 }
 
 data NewTeam is Json { name: Name }
+data Receipt is Json { id: Text }
 data Named is Json { id: Text, name: Text }
 data Teams is Json { teams: List<Named> }
 data Members is Json { members: List<Named> }
 
 fn create(caller: SignedIn<Text>, request: Request, new: NewTeam) -> Response {
-  database.write(request, caller, (state, tx) => {
+  saved = repeats.write(request, caller, (state, tx) => {
     id = tx.new_id()
     state.teams.insert(id, Private(id, Team { name: new.name }))
     state.seats.insert((id, tx.user_id), Seat {})
-    Created(Named { id, name: new.name }).respond()
+    Created(Receipt { id }).respond()
   })
+
+  repeats.created_from(saved, (receipt: Receipt) => Named { id: receipt.id, name: new.name })
 }
 
 fn list(caller: SignedIn<Text>, request: Request) -> Teams {
@@ -42,7 +46,7 @@ fn list(caller: SignedIn<Text>, request: Request) -> Teams {
 }
 
 fn delete(caller: SignedIn<Text>, request: Request, team: Str) -> Response {
-  database.write(request, caller, (state, tx) => {
+  repeats.write(request, caller, (state, tx) => {
     access.permit_member(state, tx, team)
     state.remove_team(edit tx, team)
     http.empty(204)
@@ -61,7 +65,7 @@ fn list_members(caller: SignedIn<Text>, request: Request, team: Str) -> Members 
 
 // This takes an id and not a name, so that a stranger can't put someone in a team by guessing.
 fn add_member(caller: SignedIn<Text>, request: Request, team: Str, id: Str) -> Response {
-  database.write(request, caller, (state, tx) => {
+  repeats.write(request, caller, (state, tx) => {
     access.permit_member(state, tx, team)
     _ = error.found(tx.members.get(id))
     state.seats.put((team, id), Seat {})
@@ -70,7 +74,7 @@ fn add_member(caller: SignedIn<Text>, request: Request, team: Str, id: Str) -> R
 }
 
 fn remove_member(caller: SignedIn<Text>, request: Request, team: Str, id: Str) -> Response {
-  database.write(request, caller, (state, tx) => {
+  repeats.write(request, caller, (state, tx) => {
     access.permit_member(state, tx, team)
     if not state.is_member(team, id) { fail error.not_found() }
     state.seats.remove((team, id))
