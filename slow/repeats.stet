@@ -1,8 +1,9 @@
-// Floods a server that has 512 MB with half a million idempotency keys, twice. README.md says how to
-// run it.
+// Floods a server that has 512 MB with half a million idempotency keys, twice. README.md says how
+// to run it.
 import tasks
 import ../test/helpers {
-  Script, check_not_locked_out, labeled_case, longest, new_key, new_team, sevens, sign_up, start_in, stop,
+  Script, check_not_locked_out, labeled_case, longest, new_key, new_team, sevens, sign_up, start_in,
+  stop,
 }
 
 fn check_flood(data: Setting, teams: Size, keys_each: Size, writes_each: Size, kept: Size) {
