@@ -54,7 +54,8 @@
   the memory full, deleting one that has thousands of jobs may get 507 until some have been deleted.
 - A team's last member can't leave it (409 `last_member`), and a deleted account doesn't count as
   another. If they delete their account, the team is deleted with its jobs and keys. That's done in
-  the background, and its keys work until then.
+  the background, keys first, and within 10 seconds with 512 MB, however full that is. If the service
+  stopped first, it goes on at the next start.
 - 429 `too_many`, for too many writes with an `idempotency-key`, comes after a route's own refusals,
   and before the 409 of a quota on jobs, teams or members. Deleting a job, key or team gives none back.
 - Once you've left or been removed from any team, repeating an earlier write's `idempotency-key` gets

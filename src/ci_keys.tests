@@ -1,6 +1,7 @@
+import runtime
 import tasks
 import server/scenarios {
-  becomes_true, count_writes_containing, day, kill, start, stored_rows, wait,
+  becomes_true, count_writes_containing, day, kill, set_disk_fault, start, stored_rows, wait,
 }
 import ./scenes { add_to_team, case_json, create_team, new_key, sign_up, submit_case, with_server }
 
@@ -82,5 +83,30 @@ test "an old session needs the password to make a key, which is shown once and n
     secret = ann.post(keys, `{"label":"nightly","password":"ann password"}`).text_at("key")
     expect ann.get(keys).text_at("keys.0.label") == "nightly" and not ann.get(keys).contains(secret)
     expect count_writes_containing(secret) == 0 and count_writes_containing("nightly") > 0
+  })
+}
+
+test "keys go before jobs once a team's last accounts are deleted, even with memory short or a kill" {
+  is_killed = each(false, true)
+  with_server(() => {
+    people = [sign_up("ann"), sign_up("bo")]
+    teams = List.filled_by(3, _ => create_team(people[0], "A team"))
+    _ = add_to_team(people[0], teams[2], people[1])
+    scripts = teams.map(team => new_key(people[0], team).0)
+    for team in teams {
+      _ = submit_case(people[0], team, :no_equal_neighbors, [5, 5])
+    }
+
+    runtime.simulate_memory_shortage(true)
+    set_disk_fault(:slow(100ms))
+    expect tasks.map(people, person => person.delete("/me").status()) == [204, 204]
+    if is_killed {
+      kill()
+      start([])
+    }
+
+    expect becomes_true(5s, () => stored_rows("jobs").size < 3)
+    for i, script in scripts { expect script.get("{teams[i]}/jobs").status() == 401 }
+    expect becomes_true(5s, () => stored_rows("teams").is_empty())
   })
 }

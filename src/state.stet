@@ -11,6 +11,7 @@ import ./search { Search }
 
 const max_teams_per_member = 100
 const max_members_per_team = 1_000
+const removal_batch = Load { jobs: 250, items: 50_000 }
 
 pub type Name = Text where not it.is_blank() and it.size <= 200, "must be 1 to 200 bytes of text"
 
@@ -145,13 +146,45 @@ pub fn State.remove_team(edit self, edit tx: Tx, team: Str) {
   api_keys.revoke_team_keys(edit tx, team)
 }
 
-// Takes a deleted account out of one of its teams, and returns false if it has none left. A team
-// goes with its last member, since nobody could manage it afterward.
+// Takes one step toward getting a deleted account out of its teams, and returns false if it has
+// none left. A team goes with its last member, since nobody could manage it afterward. Each step
+// has to be small, because a full server stops any change that needs more than a few MB.
 pub fn State.remove_from_a_team(edit self, edit tx: Tx, _member_id: Str) -> Bool {
-  team = @teams_of(tx.user_id).first() else return false
-  @seats.remove((team, tx.user_id))
-  if @seats.count_under(team) == 0 { @remove_team(edit tx, team) }
+  tx.allow_when_full()
+  teams = @teams_of(tx.user_id)
+
+  // Every team's keys go before any jobs, which take longer.
+  for team in teams {
+    if not @has_account(team, tx.members)
+        and not api_keys.list(tx.members, :team(team)).is_empty() {
+      api_keys.revoke_team_keys(edit tx, team)
+      return true
+    }
+  }
+
+  team = teams.first() else return false
+  if @seats.count_under(team) > 1 {
+    @seats.remove((team, tx.user_id))
+  } else if @jobs.count_under(team) > 0 {
+    @remove_some_jobs(team)
+  } else {
+    @remove_team(edit tx, team)
+  }
+
   true
+}
+
+fn State.has_account(self, team: Str, accounts: Members) -> Bool {
+  @seats.all().under(team).any(seat => accounts.get(seat.key().1) is not none)
+}
+
+// Stops at the job that fills a batch.
+fn State.remove_some_jobs(edit self, team: Str) {
+  items_before = @items_of(team)
+  for (_, id) in @jobs.all().under(team).limit(removal_batch.jobs).keys() {
+    @remove_job(team, id)
+    if items_before - @items_of(team) >= removal_batch.items { return }
+  }
 }
 
 pub State is saved_state.Stored {

@@ -43,4 +43,7 @@ fn check_deletion(data: Setting, kept: [(Size, Size)]) {
   stop(server)
 }
 
-fn main() { check_deletion("many-jobs", [(10_000, 1_000), (1, 3)]) }
+fn main() {
+  check_deletion("many-jobs", [(10_000, 1_000), (1, 3)])
+  check_deletion("long-jobs", List.filled_by(100, i => (if i == 0 { 100 } else { 1 }, longest)))
+}
