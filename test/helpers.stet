@@ -72,6 +72,22 @@ pub fn new_key(member: web.Client, team: Str) -> Script {
   Script { api: web.Client { site: web.site(url), auth: web.bearer_from_secret(key, url) }, team }
 }
 
+// Returns the status with which a write was answered.
+pub fn status_of(api: web.Client, method: Str, path: Url, body: web.Body = :empty) -> Int {
+  api.send(path, web.Request { method, body }).status() else panic("there was no reply")
+}
+
+pub fn id_of(member: web.Client) -> Text { member.get_json<Made>("/me").id }
+
+// The member adds their heir to the team, and leaves it.
+pub fn hand_over(member: web.Client, team: Str, heir: web.Client) {
+  added = status_of(member, "PUT", "/teams/{team}/members/{id_of(heir)}")
+  check(
+    added == 204 and deletes(member, "/teams/{team}/members/{id_of(member)}"),
+    "a team can be handed over",
+  )
+}
+
 pub fn case_json(property: Str, vector: List<Int>) -> Text {
   "\{\"property\":{property},\"vector\":{json.encode(vector)}}"
 }

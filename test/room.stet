@@ -1,7 +1,9 @@
 // Tries the shared limit on the built server, since a simulation has no memory limit.
 import exec
+import web
 import ./helpers {
-  Script, check, deletes, longest, neighbors_case, new_team, sevens, sign_up, start, stop,
+  Script, check, deletes, hand_over, id_of, longest, neighbors_case, new_team, sevens, sign_up,
+  start, start_in, status_of, stop,
 }
 
 // Ann's 100 teams take all the room that they can, and Bo's team then uses its allowance.
@@ -52,6 +54,40 @@ fn check_allowance() {
   stop(server)
 }
 
+fn try_to_make_team(founder: web.Client) -> Int {
+  status_of(founder, "POST", "/teams", :json(`{"name":"A team"}`))
+}
+
+// Ann fills 100 teams, and hands each to Cy.
+fn check_handing_over() {
+  var server = start_in("handed-over")
+  (ann, bo, cy) = (sign_up("ann"), sign_up("bo"), sign_up("cy"))
+  (script, large) = (new_team(bo), sevens(longest))
+  teams = List.filled_by(100, _ => {
+    filler = new_team(ann)
+    _ = filler.fill(large)
+    hand_over(ann, filler.team, cy)
+    filler.team
+  })
+
+  check(try_to_make_team(ann) == 409, "a team counts against its maker after they've left")
+  stop(server)
+  server = start_in("handed-over")
+  check(try_to_make_team(ann) == 409, "it still does after a restart")
+  check(script.answer_to(large) == "201", "another team can use its allowance")
+  check(try_to_make_team(cy) == 201, "someone who was put in 100 teams can make one")
+
+  seat: Url = "/teams/{script.team}/members/{id_of(cy)}"
+  check(status_of(bo, "PUT", seat) == 409, "they can't be put in another")
+  check(deletes(cy, "/teams/{teams[99]}"), "they can delete one")
+  check(status_of(bo, "PUT", seat) == 204, "they can then be put in another")
+  check(
+    [try_to_make_team(ann), try_to_make_team(ann)] == [201, 409],
+    "its maker can make just one more",
+  )
+  stop(server)
+}
+
 // Enough accounts fill the memory, as one could before there was a shared limit.
 fn check_full_memory() {
   server = start([
@@ -93,5 +129,6 @@ fn check_all_finish(script: Script, count: Int) {
 
 fn main() {
   check_allowance()
+  check_handing_over()
   check_full_memory()
 }
