@@ -80,3 +80,68 @@ test "the last member can't leave, even just after the other deleted their accou
     expect ann.get(job).status() == 200
   })
 }
+
+type Person = Int where 0 <= it < 2
+type Age = Int where 0 <= it < 3  // 0 is the newest team.
+type Step = make(Person) | share(Age) | leave(Person, Age) | delete(Age) | restart
+type Steps = List<Step> where it.size <= 20
+
+// A team, as the test has kept track of it.
+data Known { path: Text, maker: Person, members: List<Person> }
+
+// Each of the two starts one short of both limits.
+fn expect_limits_as_promised(steps: [Step]) {
+  with_server(() => {
+    people = [sign_up("ann"), sign_up("bo")]
+    ids = people.map(person => person.get("/me").text_at("id"))
+    var teams = List.filled_by(198, i => {
+      path = create_team(people[i % 2], "A team")
+      expect people[i % 2].put("{path}/members/{ids[1 - i % 2]}", "").status() == 204
+      Known { path, maker: i % 2, members: [0, 1] }
+    })
+
+    for step in steps {
+      match step {
+        :make(maker) => {
+          reply = people[maker].post("/teams", `{"name":"A team"}`)
+          fits = teams.count(team => team.maker == maker) < 100
+          expect reply.status() == if fits { 201 } else { 409 }
+          if fits {
+            teams.push(Known { path: "/teams/{reply.text_at("id")}", maker, members: [maker] })
+          }
+        }
+        :share(age) => {
+          at = teams.size - 1 - age
+          (member, other) = (teams[at].members[0], 1 - teams[at].members[0])
+          fits = teams[at].maker == other
+            or teams[at].members.has(other)
+            or teams.count(team => team.maker != other and team.members.has(other)) < 100
+          reply = people[member].put("{teams[at].path}/members/{ids[other]}", "")
+          expect reply.status() == if fits { 204 } else { 409 }
+          if fits { teams[at].members = [member, other] }
+        }
+        :leave(leaver, age) => {
+          edit team = teams[teams.size - 1 - age]
+          if team.members.size == 1 { continue }
+          expect people[leaver].delete("{team.path}/members/{ids[leaver]}").status() == 204
+          team.members = [1 - leaver]
+        }
+        :delete(age) => {
+          team = teams.remove(teams.size - 1 - age)
+          expect people[team.members[0]].delete(team.path).status() == 204
+        }
+        :restart => {
+          kill()
+          start([])
+        }
+      }
+    }
+  })
+}
+
+test "an account can have made 100 teams and be in 100 others, however they change hands" (
+  steps: Steps,
+) {
+  set_time_limit(5m)
+  expect_limits_as_promised(steps)
+}
