@@ -48,8 +48,7 @@
 - A slice that can't be saved is tried again every second, from the last saved step.
 - Anyone who can reach the service may sign up, and make teams.
 - All of a team's members have the same rights. A member who knows your id can add you without your
-  agreement, and you can leave. A team can have 1,000 members and 100 keys, and a member can be in
-  100 teams, including those that others put them in.
+  agreement, and you can leave. A team can have 1,000 members and 100 keys.
 - Deleting a team is one change, so at its full quota other writers may wait for about 0.3 s. With
   the memory full, deleting one that has thousands of jobs may get 507 until some have been deleted.
 - A team's last member can't leave it (409 `last_member`), and a deleted account doesn't count as

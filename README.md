@@ -121,8 +121,12 @@ Deleting a job or a team frees its room at once. The limit goes by what's stored
 new cases, so jobs that are already past it still finish, and can be read and deleted. Results and
 positions don't count, and a long one takes no more room than a short one.
 
+An account can have made 100 teams that still exist, whether or not it's still in them. It can also be
+in 100 teams that it didn't make. Past either limit the request gets 409. Teams from before these two
+limits count as made by nobody.
+
 With 512 MB, one team alone can reach its quota, and with the shared limit reached there's room for
-101 teams' whole allowances. An account can be in 100 teams, so one account can't lock another out.
+101 teams' whole allowances. An account can make 100 teams, so one account can't lock another out.
 With less memory, that may not hold. **Enough accounts could still fill the memory** with their
 allowances, and cases then get 507 `memory` or 503 until jobs are deleted or `STET_MEMORY` is raised.
 Data from before the shared limit may have filled it already, and then only cases of a few items fit.

@@ -9,13 +9,22 @@ import server/store
 import ./room { Load, SharedLimit }
 import ./search { Search }
 
-const max_teams_per_member = 100
+const max_teams_made = 100
+const max_teams_joined = 100
 const max_members_per_team = 1_000
 const removal_batch = Load { jobs: 250, items: 50_000 }
 
 pub type Name = Text where not it.is_blank() and it.size <= 200, "must be 1 to 200 bytes of text"
 
-pub data Team { name: Name }
+// A team from older data has no maker.
+pub data Team { name: Name, maker: Text? = none }
+pub data TeamIndexes { maker: store.Index<Text> }
+
+pub TeamIndexes is store.Indexes<Text, Private<Team>> {
+  fn add_keys(edit self, _id: Text, stored: Private<Team>) {
+    if stored.read_for_index(@maker).maker is some(maker) { @maker.add(maker) }
+  }
+}
 
 // A member's place in a team. All of a team's members have the same rights.
 pub data Seat {}
@@ -60,7 +69,7 @@ pub RememberedIndexes is store.Indexes<RememberedKey, Remembered> {
 // Only access.stet can look inside a Private row.
 pub type State {
   // Each key of these three is a team's id, or begins with one.
-  pub teams: store.Table<Text, Private<Team>> = store.Table(),
+  pub teams: store.Table<Text, Private<Team>, store.InMemory, TeamIndexes> = store.Table(),
   pub seats: store.Table<(Text, Text), Seat, store.InMemory, SeatIndexes> = store.Table(),
   pub jobs: store.Table<(Text, Text), Private<Job>, store.InMemory, JobIndexes> = store.Table(),
 
@@ -80,6 +89,12 @@ pub fn State.is_member(self, team: Str, member: Str) -> Bool { @seats.has((team,
 
 pub fn State.teams_of(self, member: Str) -> List<Text> {
   @seats.all_with_key(it => it.member, member).keys().map(((team, _)) => copy team)
+}
+
+// How many teams they're in that they didn't make.
+fn State.count_joined(self, member: Str) -> Int {
+  made = @teams.all_with_key(it => it.maker, member).keys()
+  @teams_of(member).count(team => not made.has(team))
 }
 
 // A deleted account keeps its seats until a background task gets to them, and is left out here.
@@ -296,14 +311,30 @@ pub State is saved_state.Stored {
     kept_all = tx.keeps_rule("no job is dropped to make room for another", drops_none)
     proved require kept_all
 
+    true_makers = teams.all_changes(before.teams, (id, old_team, team) => {
+      reader = private_rows.read_as(id)
+      later = team?.read(reader) else return true
+      earlier = old_team?.read(reader) else return later.maker == some(tx.user_id)
+      later.maker == earlier.maker
+    })
+
+    kept_makers = tx.keeps_rule("a team always names the account that made it", true_makers)
+    proved require kept_makers
+
     tx.guard_rule(
-      "teams and their members are limited",
+      "the teams that an account has made are limited",
+      teams.count_by(it => it.maker, tx.user_id) <= max_teams_made,
+      message: "You can have made 100 teams that still exist, even if you've left them.",
+    )
+
+    tx.guard_rule(
+      "a team's members and a member's teams are limited",
       seats.all_changes(before.seats, ((team, member), _, seat) => {
         seat is none
           or (seats.count_under(team) <= max_members_per_team
-            and seats.count_by(it => it.member, member) <= max_teams_per_member)
+            and after.count_joined(member) <= max_teams_joined)
       }),
-      message: "A team can have 1,000 members, and a member can be in 100 teams.",
+      message: "A team can have 1,000 members, and a member can be in 100 teams that they didn't make.",
     )
 
     if not tx.skips_proof {

@@ -23,12 +23,12 @@ fn is_allowed_from(before: State, user_id: Str, make_edit: fn(edit State)) -> Bo
 }
 
 fn add_team(edit state: State, team: Str, founder: Str) {
-  state.teams.insert(team, Private(team, Team { name: "A team" }))
+  state.teams.insert(team, Private(team, Team { name: "A team", maker: founder }))
   state.seats.insert((team, founder), Seat {})
 }
 
 test "a row belongs to the team in its key" {
-  team = Team { name: "Renamed" }
+  team = Team { name: "Renamed", maker: "ann" }
   expect is_allowed("ann", state => state.teams.put("red", Private("red", team)))
   expect not is_allowed("ann", state => state.teams.put("red", Private("blue", team)))
   expect not is_allowed("ann", state => state.jobs.put(("red", "new"), new_job("blue")))
@@ -77,6 +77,33 @@ test "teams and their members are limited" {
     "ann",
     state => for i in 1..1_000 + extra { state.seats.put(("red", "{i}"), Seat {}) },
   ) == (extra == 0)
+}
+
+test "a team always names the account that made it" {
+  maker = each<Text?>("ann", "bo", none)
+  id = each("red", "new")
+  expect is_allowed("ann", state => {
+    state.teams.put(id, Private(id, Team { name: "A team", maker }))
+    state.seats.put((id, "ann"), Seat {})
+  }) == (maker == some("ann"))
+}
+
+test "teams from older data count as made by nobody" {
+  count = each(99, 100)
+  var older = State {}
+  add_team(edit older, "blue", "bo")
+  for i in 0..count {
+    older.teams.insert("{i}", Private("{i}", Team { name: "Older" }))
+    older.seats.insert(("{i}", "ann"), Seat {})
+  }
+
+  expect is_allowed_from(
+    older,
+    "ann",
+    state => for i in 0..100 { add_team(edit state, "new {i}", "ann") },
+  )
+  expect is_allowed_from(older, "bo", state => state.seats.put(("blue", "ann"), Seat {}))
+    == (count == 99)
 }
 
 fn new_job(team: Str, length: Size = 2) -> Private<Job> {

@@ -26,7 +26,7 @@ data Members is Json { members: List<Named> }
 fn create(caller: SignedIn<Text>, request: Request, new: NewTeam) -> Response {
   saved = repeats.write(request, caller, (state, tx) => {
     id = tx.new_id()
-    state.teams.insert(id, Private(id, Team { name: new.name }))
+    state.teams.insert(id, Private(id, Team { name: new.name, maker: tx.user_id }))
     state.seats.insert((id, tx.user_id), Seat {})
     Created(Receipt { id }).respond()
   })

@@ -145,3 +145,32 @@ test "an account can have made 100 teams and be in 100 others, however they chan
   set_time_limit(5m)
   expect_limits_as_promised(steps)
 }
+
+test "a team counts against its maker until it's deleted, and never as one that they joined" {
+  expect_limits_as_promised([
+    :make(0),
+    :share(0),
+    :leave(0, 0),
+    :restart,
+    :make(0),
+    :make(1),
+    :share(0),
+    :share(1),
+    :delete(1),
+    :make(0),
+    :make(0),
+  ])
+}
+
+test "when requests race for an account's last team, one gets it" {
+  set_time_limit(5m)
+  with_server(() => {
+    ann = sign_up("ann")
+    for _ in 0..99 { _ = create_team(ann, "A team") }
+    statuses = simulate(
+      only: [],
+      () => tasks.map_index(2, _ => ann.post("/teams", `{"name":"Last"}`).status()),
+    )
+    expect statuses.sorted() == [201, 409]
+  })
+}
