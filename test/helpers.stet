@@ -54,11 +54,14 @@ pub fn stop(server: exec.Child) {
 // A team's CI script.
 pub data Script { api: web.Client, team: Text }
 
-pub fn sign_up(name: Str) -> web.Client {
+pub fn sign_up(name: Str) -> web.Client { signed_in_by("/join", name) }
+pub fn log_in(name: Str) -> web.Client { signed_in_by("/login", name) }
+
+fn signed_in_by(path: Url, name: Str) -> web.Client {
   url = settings.url("URL") else panic("URL isn't set")
   var api = web.Client { site: web.site(url) }
   login = json.object().put("name", name).put("password", "a long password").finish()
-  api.auth = web.bearer_from_secret(api.post_json<Joined>("/join", login).token, url)
+  api.auth = web.bearer_from_secret(api.post_json<Joined>(path, login).token, url)
   api
 }
 

@@ -2,54 +2,12 @@
 // there's room for, and the longest result. The scripts run side by side, so src/waiting.tests has
 // the quarter of a second, and these allow a whole one.
 import exec
-import json
 import tasks
-import web
-import ./helpers {
-  Job, Script, case_json, check, limited_json, longest, new_team, sign_up, start, stop, sum_under,
-}
+import ./helpers { check, limited_json, longest, new_team, sign_up, start, stop, sum_under }
+import ./wait_helpers { max_lateness, result_of, slow_job, start_slow, wait_for }
 
-const max_lateness = 1s
 const crowd_teams = 14
 const waits_each = 120  // Together they're more than the 1,536 long requests that 512 MB allows.
-
-fn start_slow(data: Setting) -> exec.Child {
-  start([
-    exec.EnvVar { name: "DATA", value: data },
-    exec.EnvVar { name: "STET_MEMORY", value: "512M" },
-    exec.EnvVar { name: "WORKERS", value: "1" },
-    exec.EnvVar { name: "SLICE_ATTEMPTS", value: "1" },
-  ])
-}
-
-// Submits 200 cases, and returns the last one's id.
-fn slow_job(script: Script) -> Text {
-  case = case_json(sum_under(100_000), List.filled(1_000, 100))
-  _ = tasks.map_index(199, max_tasks: 8, _ => script.submit(case))
-  script.submit(case)
-}
-
-data Waited { job: Job, took: Duration }
-
-fn wait_for(script: Script, id: Str, seconds: Int) -> Waited {
-  sent_at = Clock.monotonic()
-  path: Url = "/teams/{script.team}/jobs/{id}?wait={seconds}"
-  job = json.decode<Job>(script.api.request(path, web.Request { timeout: 60s }).body)
-  took = Clock.monotonic() - sent_at
-  check(took < Duration.from_seconds(seconds) + max_lateness, "a wait doesn't outlast its time")
-  Waited { job, took }
-}
-
-// A slow machine may need several waits.
-fn result_of(script: Script, id: Str) -> Job {
-  for _ in 0..15 {
-    waited = wait_for(script, id, 20)
-    if waited.job.result is not none { return waited.job }
-    check(waited.took >= 20s, "a wait doesn't end early")
-  }
-
-  panic("a job didn't finish")
-}
 
 fn check_slow_job() {
   server = start_slow("slow")
@@ -87,7 +45,11 @@ fn check_crowd() {
     () => {
       _ = tasks.sleep(5s)
       _ = tasks.map_index(8, _ => wait_for(ann, own, 0))
-      check(wait_for(ann, own, 1).took >= 1s, "a team can wait among another account's crowd")
+      four = tasks.map_index(4, _ => wait_for(ann, own, 2))
+      check(
+        four.all(waited => waited.took >= 2s),
+        "a team can have four waits among another account's crowd",
+      )
     },
   )
 
