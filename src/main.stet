@@ -47,12 +47,19 @@ fn sign_in(request: http.SignInRequest) -> auth.SignIn<Text> {
 
 pub fn main() { serve(workers.pool_from_settings(), room.shared_limit()) }
 
-pub fn serve(pool: workers.Pool, shared_limit: room.SharedLimit) {
+// Without `max_long_running`, the memory limit decides how many slots there are for waits and
+// logins.
+pub fn serve(
+  pool: workers.Pool,
+  shared_limit: room.SharedLimit,
+  max_long_running: http.Count? = none,
+) {
   system.private_file_modes()  // so that this machine's other users can't read what it saves
   host = settings.host("HOST") else "127.0.0.1"
   port = settings.port("PORT") else 8080
   http_config = http.Config {
     max_body: 65_536,
+    max_long_running,
     calls_per_tenant: 128,  // so that a flood of requests leaves room for other teams' too
     logged_params: ["team", "id"],
   }

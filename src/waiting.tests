@@ -1,9 +1,12 @@
 import server/scenarios { Reply, TestClient, day, send_sigterm, set_disk_fault, start, wait }
 import ./catalog { Limit, Property }
 import ./limits { Limits }
+import ./main
+import ./room
 import ./scenes {
   add_to_team, create_team, limited_json, log_in, new_key, sign_up, submit_case, with_server,
 }
+import ./workers
 
 with scenarios
 
@@ -237,4 +240,87 @@ test "waits count as open requests, until their clients hang up" {
     waits = tasks.map_index(120, max_tasks: 120, _ => timed_get(script, "{job}?wait=1"))
     expect waits.all(waited => waited.is_shrinking() and waited.took >= 1s)
   })
+}
+
+// That's a 32nd of the slots that 512 MB gives, so three teams here stand for 101 there.
+fn serve_with_48_slots() -> u8 {
+  main.serve(workers.Pool { workers: 1, slice_size: 1 }, room.shared_limit(), 48) catch _ {
+    return 1
+  }
+
+  0
+}
+
+table Burst | waits: Size {
+  one       | 1
+  four      | 4
+  eight     | 8
+  flood     | 50
+}
+
+type Bursts = List<Burst> where it.size <= 14
+
+// Each team sends one burst, just after the team before it.
+fn expect_waits_shared(bursts: [Burst]) {
+  scenarios.run(serve_with_48_slots, () => {
+    (ann, bo) = (sign_up("ann"), sign_up("bo"))
+    finished = submit_case(bo, create_team(bo, "Blue"), sum_under_100, [60, -7, 60, 3])
+    expect timed_get(bo, "{finished}?wait=20").is_done()
+    teams = bursts.map(_ => create_team(ann, "A team"))
+    scripts = teams.map(team => new_key(ann, team).0)
+    set_disk_fault(:slow(50ms))
+    jobs = teams.map(team => submit_case(ann, team, sum_under_100, [60, -7, 60, 3]))
+
+    // The second round shows that the first gave its room back.
+    for _ in 0..2 {
+      (held, _) = tasks.all(
+        () => tasks.map_index(bursts.size, max_tasks: 14, i => {
+          wait(10ms * i)
+          waits = tasks.map_index(
+            bursts[i].waits,
+            max_tasks: 50,
+            _ => timed_get(scripts[i], "{jobs[i]}?wait=2"),
+          )
+          expect waits.all(
+            it => it.is_shrinking() and (it.took < promptly or 2s <= it.took <= 2s + promptly)
+          )
+          waits.count(it => it.took >= 2s)
+        }),
+        () => {
+          wait(500ms)
+          sent_at = Clock.monotonic()
+          _ = tasks.all(
+            () => log_in("bo"),
+            () => {
+              expect tasks.map(
+                ["", "?wait=20"],
+                query => timed_get(bo, "{finished}{query}").is_done(),
+              ) == [true, true]
+            },
+          )
+          expect Clock.monotonic() - sent_at < promptly
+        },
+      )
+
+      expect held.sum() >= min(bursts.sum(burst => burst.waits), 32)
+      if bursts.size <= 3 {
+        for i, burst in bursts { expect held[i] >= min(burst.waits, 4) }
+      }
+    }
+  })
+}
+
+test "however teams' waits crowd in, none is late, nobody queues, and each team has its share" (
+  bursts: Bursts,
+) {
+  set_time_limit(5m)
+  expect_waits_shared(bursts)
+}
+
+test "waits can't crowd out other requests, even if they're all teams' first few" {
+  expect_waits_shared(List.filled_by(14, i => if i == 0 { Burst.flood } else { Burst.four }))
+}
+
+test "one team's waits can't crowd out the first four of another's" {
+  expect_waits_shared([:flood, :flood, :four])
 }
