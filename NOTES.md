@@ -16,6 +16,7 @@
 11. With `only_submitted`, the result is exactly my submitted items at `positions`.
 12. My wait ends as soon as my job is done, and never lasts much longer than I asked.
 13. Waiting changes nothing about my job: it ends with the same result, positions, steps and attempts.
+14. Other teams' waits never make my wait, read or login late.
 
 ## Other rules
 - Items are 64-bit signed integers, and sums are exact.
@@ -70,5 +71,5 @@
 - A wait ends with 404 if its team is deleted, its member is removed or its key is revoked. If its
   session has ended meanwhile, it gets 401 in place of the job.
 - When the service is told to stop, every wait ends at once, with 200 and the job as it stands.
-- For each 8 MiB of the memory limit, 21 requests can wait at once, so 1,344 with 512 MB. Past that,
-  each team can start one more wait, and its others are answered at once, as with `wait=0`.
+- For each 8 MiB of the memory limit, 21 requests can wait at once, so 1,344 with 512 MB. A third of
+  that room is reserved, and a team can have four waits in it. The rest goes to whoever comes first.

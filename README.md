@@ -36,8 +36,10 @@ A script then submits a case, and waits for it to be done. Here the `result` is 
 
 `wait` is a whole number of seconds, from 0 to 20. The reply is held until the job is done or that
 time has passed, and then shows the job as it stands. If its `status` is still `shrinking`, ask again.
-If the job is deleted meanwhile, the wait ends with 404. A service that's stopping, or that has no room
-for more waits, answers early.
+If the job is deleted meanwhile, the wait ends with 404. A service that's stopping answers early.
+
+A wait that there's no room for is answered at once, even a team's first. With 512 MB and up to 101
+teams waiting, there's always room for four of each team's.
 
 ## Shrinking within limits
 

@@ -7,22 +7,30 @@ import server/slots
 const first_pause = 2ms
 const longest_pause = 50ms
 
-const spare_waits = slots.Limit { name: "spare waits", max_per_key: 1 }
+const team_share = slots.Limit { name: "a team's reserved waits", max_per_key: 4 }
 
 // Returns once `is_pending` is false, `time` has passed, the client has gone or the server is
-// stopping. If too many requests are waiting, it returns at once unless the team's spare is free.
+// stopping. If there's no room for another of the team's waits, it returns at once.
 pub fn hold_while<E>(team: Str, time: Duration, is_pending: fn() -> Bool fails E) fails E {
-  // Ask first, so that an outsider is refused before they can take the team's spare.
+  // Ask first, so that an outsider is refused before they can take any of the team's share.
   if not is_pending() { return }
-  if not is_crowded() { return poll(time, is_pending) }
-  _ = slots.try_run(spare_waits, team, () => poll(time, is_pending))
+  (reserved, common) = pools()
+  held =
+    slots.try_run(team_share, team, () => slots.try_run(reserved, "", () => poll(time, is_pending)))
+  if held is some(some(_)) { return }
+  _ = slots.try_run(common, "", () => poll(time, is_pending))
 }
 
 // Plain reads of a job and logins need the same slots as waits, and would queue if those ran out.
-// So would further waits, whose time wouldn't start until they had one.
-fn is_crowded() -> Bool {
+// So would further waits, whose time wouldn't start until they had one. So waits leave an eighth of
+// them free. A third of the rest are reserved, which with 512 MiB is 112 teams' shares.
+fn pools() -> (slots.Limit, slots.Limit) {
   capacity = http.capacity() else panic("the server has started")
-  http.long_running_count() > capacity.max_long_running / 8 * 7
+  room = capacity.max_long_running / 8 * 7
+  (
+    slots.Limit { name: "reserved waits", max_per_key: room / 3 },
+    slots.Limit { name: "common waits", max_per_key: room - room / 3 },
+  )
 }
 
 // A `database.watch` wouldn't notice a revoked key, and every watch is woken by each case that any

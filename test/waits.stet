@@ -6,8 +6,8 @@ import tasks
 import ./helpers { check, limited_json, longest, new_team, sign_up, start, stop, sum_under }
 import ./wait_helpers { max_lateness, result_of, slow_job, start_slow, wait_for }
 
-const crowd_teams = 14
-const waits_each = 120  // Together they're more than the 1,536 long requests that 512 MB allows.
+const crowd_teams = 30
+const waits_each = 128  // Together they're more than the 1,536 long requests that 512 MB allows.
 
 fn check_slow_job() {
   server = start_slow("slow")
@@ -36,14 +36,14 @@ fn check_crowd() {
   cy = sign_up("cy")
   crowd = List.filled_by(crowd_teams, _ => new_team(cy))
   ann = new_team(sign_up("ann"))
-  (ids, own) = (crowd.map(script => slow_job(script)), slow_job(ann))
+  (ids, own) = (crowd.map(script => slow_job(script, ahead: 99)), slow_job(ann, ahead: 99))
   (waits, _) = tasks.all(
     () => tasks.map_index(crowd_teams * waits_each, max_tasks: crowd_teams * waits_each, i => {
       _ = tasks.sleep(1ms * i)  // so that they don't overflow the listener's backlog
       wait_for(crowd[i % crowd_teams], ids[i % crowd_teams], 10)
     }),
     () => {
-      _ = tasks.sleep(5s)
+      _ = tasks.sleep(6s)
       _ = tasks.map_index(8, _ => wait_for(ann, own, 0))
       four = tasks.map_index(4, _ => wait_for(ann, own, 2))
       check(
@@ -54,7 +54,7 @@ fn check_crowd() {
   )
 
   held = waits.count(waited => waited.took >= 10s)
-  check(1_344 <= held <= 1_344 + crowd_teams, "as many requests wait as there's room for")
+  check(held == 896 + 4 * crowd_teams, "as many requests wait as there's room for")
   stop(server)
 }
 
