@@ -36,13 +36,13 @@ test "a key reaches its own team's jobs, and nothing else" {
   })
 }
 
-test "a key outlasts its maker's membership, but not revoking or the team" {
+test "a key outlasts its maker's leaving, but not revoking or the team" {
   with_server(() => {
     (ann, bo) = (sign_up("ann"), sign_up("bo"))
     team = create_team(ann, "Red")
     seat = add_to_team(ann, team, bo)
     ((first, first_key), (second, _)) = (new_key(bo, team), new_key(bo, team))
-    expect ann.delete(seat).status() == 204
+    expect bo.delete(seat).status() == 204
     expect bo.post("{team}/keys", `{"label":"late"}`).status() == 404
     expect first.get("{team}/jobs").status() == 200
 
@@ -108,5 +108,27 @@ test "keys go before jobs once a team's last accounts are deleted, even with mem
     expect becomes_true(5s, () => stored_rows("jobs").size < 3)
     for i, script in scripts { expect script.get("{teams[i]}/jobs").status() == 401 }
     expect becomes_true(5s, () => stored_rows("teams").is_empty())
+  })
+}
+
+test "removing someone revokes their keys for that team, but leaving or deleting an account doesn't" {
+  with_server(() => {
+    (ann, cy, di, ed) = (sign_up("ann"), sign_up("cy"), sign_up("di"), sign_up("ed"))
+    (team, own_team) = (create_team(ann, "Red"), create_team(cy, "Blue"))
+    seats = [cy, di, ed].map(person => add_to_team(ann, team, person))
+    (revoked, kept) = (new_key(cy, team).0, [ann, di, ed].map(person => new_key(person, team).0))
+    (own_script, _) = new_key(cy, own_team)
+    job = submit_case(ann, team, :no_equal_neighbors, [5, 5])
+
+    expect ann.delete(seats[0]).status() == 204 and di.delete(seats[1]).status() == 204
+    expect ed.delete("/me").status() == 204
+    for _ in 0..2 {
+      expect revoked.get(job).status() == 401 and revoked.delete(job).status() == 401
+      expect revoked.post("{team}/jobs", case_json(:no_equal_neighbors, [5, 5])).status() == 401
+      wait(10s)
+      expect ann.get(job).status() == 200 and own_script.get("{own_team}/jobs").status() == 200
+      expect kept.all(script => script.get("{team}/jobs").status() == 200)
+      start([])
+    }
   })
 }
