@@ -235,6 +235,17 @@ pub State is saved_state.Stored {
 
     tx.guard_rule("nobody leaves a team to deleted accounts", not_abandoned)
 
+    revokes_keys = seats.all_changes(before.seats, ((team, member), _, seat) => {
+      seat is not none or api_keys.list(tx.members, :team(team)).all(key => {
+        teams.has(team) and (member == tx.user_id or key.creator != some(member))
+      })
+    })
+
+    tx.guard_rule(
+      "no key outlasts its team, or its maker's removal by another member",
+      revokes_keys,
+    )
+
     by_team = jobs.all_changes(before.jobs, ((team, _), old_job, job) => {
       (old_job is not none and job is not none)
         or before.is_member(team, tx.user_id)
