@@ -17,6 +17,7 @@
 12. My wait ends as soon as my job is done, and never lasts much longer than I asked.
 13. Waiting changes nothing about my job: it ends with the same result, positions, steps and attempts.
 14. Other teams' waits never make my wait, read or login late.
+15. No key outlasts its team's last account, or its maker's removal by another member.
 
 ## Other rules
 - Items are 64-bit signed integers, and sums are exact.
@@ -60,8 +61,7 @@
   and before the 409 of a quota on jobs, teams or members. Deleting a job, key or team gives none back.
 - Once you've left or been removed from any team, repeating an earlier write's `idempotency-key` gets
   409 `already_done` in place of its reply, whichever team it was for.
-- A key belongs to its team, and works after the member who made it has left, until it's revoked.
-  It can only use the team's job routes.
+- A key can only use its team's job routes.
 - Making a key or deleting an account needs `password` in the body, if the login is over ten minutes
   old.
 - An outsider gets 404 for anything of a team's.

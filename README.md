@@ -91,6 +91,11 @@ A job's `status` is `shrinking` or `done`, and its `result` is null until it's d
 `positions`, which stay null without `only_submitted`. `attempts` counts the moves that were tried,
 and `steps` those that shrank the vector. NOTES.md has the size limits and the smaller rules.
 
+**Removing someone else from a team revokes the keys that they made for it.** Leaving, or deleting your
+own account, revokes none while the team remains, so its CI survives a handover. Removals from before
+this rule revoked nothing, so look at each key's `creator` in the list. When a team's last account is
+deleted, the team goes within 10 seconds, with its jobs and keys.
+
 ## Retrying a write
 
 A burst of long cases may get 503, or 500 `unsure`, even within your allowance. So have scripts send

@@ -1,8 +1,10 @@
 // The routes for teams and their members.
 import error
 import json { Json }
+import server/api_keys
 import server/http { Created, Reply, Request, Response, SignedIn }
 import server/private_rows { Private }
+import server/saved_state { Tx }
 import server/verbs { Verbs }
 import ./access
 import ./repeats
@@ -85,7 +87,14 @@ fn remove_member(caller: SignedIn<Text>, request: Request, team: Str, id: Str) -
       )
     }
 
+    if id != tx.user_id { revoke_keys_made_by(edit tx, team, id) }
     tx.withhold_stored_responses(id)
     http.empty(204)
   })
+}
+
+fn revoke_keys_made_by(edit tx: Tx, team: Str, maker: Str) {
+  for key in api_keys.list(tx.members, :team(team)) {
+    if key.creator == some(maker) { api_keys.revoke(edit tx, :team(team), key.id) }
+  }
 }
