@@ -197,6 +197,10 @@ fn State.has_account(self, team: Str, accounts: Members) -> Bool {
 fn State.remove_some_jobs(edit self, team: Str) {
   items_before = @items_of(team)
   for (_, id) in @jobs.all().under(team).limit(removal_batch.jobs).keys() {
+    invariant every key: (Text, Text) {
+      if @jobs.row(key) is not none { (old @jobs).row(key) is not none }
+    }
+
     @remove_job(team, id)
     if items_before - @items_of(team) >= removal_batch.items { return }
   }
