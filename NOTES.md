@@ -1,5 +1,10 @@
 # Notes
 
+## Open questions
+- Should one person's keys share a limit on writes with an `idempotency-key`? They do, since that's what
+  stops an account from renewing its limit with new keys and teams. So a busy CI can use up the writes
+  of a member whose key it holds, and of the other teams that use that member's keys.
+
 ## Rules that must always hold
 1. The vector that I'm given still fails my property.
 2. Each step makes my vector smaller: shorter, or as long with lexicographically smaller absolute

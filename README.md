@@ -133,9 +133,10 @@ in 100 teams that it didn't make. Past either limit the request gets 409. Teams 
 limits count as made by nobody.
 
 With 512 MB, one team alone can reach its quota, and with the shared limit reached there's room for
-101 teams' whole allowances. An account can make 100 teams, so one account can't lock another out.
-With less memory, that may not hold. **Enough accounts could still fill the memory** with their
-allowances, and cases then get 507 `memory` or 503 until jobs are deleted or `STET_MEMORY` is raised.
+201 teams' whole allowances and all of one account's remembered writes. So one account can't lock
+another out. With less memory, that may not hold. **Enough accounts could still fill the memory** with
+their allowances or remembered writes. Cases then get 507 `memory` or 503 until jobs are deleted, the
+writes are forgotten or `STET_MEMORY` is raised.
 Data from before the shared limit may have filled it already, and then only cases of a few items fit.
 
 ## What's proved
@@ -170,7 +171,8 @@ library's word for what its tables do, who the caller is, and which keys are a t
 
 These proofs start from an empty store. For a job that an older build saved, nothing checks that its
 step or its result is the uninterrupted run's. Reading a request, saving to disk, loading and writing
-JSON are only tested. So is that the workers get to every job.
+JSON are only tested. So is that the reply to a new case shows the job that was saved, and that the
+workers get to every job.
 
 **Keeping teams apart:**
 
@@ -180,6 +182,7 @@ JSON are only tested. So is that the workers get to every job.
   that no member or key is wrongly refused.
 - A team always has a member, though that may be a deleted account that's about to be removed. No
   membership or job outlives its team.
+- A new team names the account that made it, and that never changes.
 - A team's jobs make no difference to what an outsider is told when they read a job, its vectors or
   that team's list. Nor do they change whether an outsider's wait finds a job that's still shrinking.
 - A team's list holds only its own jobs. Its order and paging are only tested.
@@ -217,16 +220,28 @@ or how soon a reply comes, which other teams' jobs and waits can change.
   and kills it.
 - **Waits.** In simulation, a wait ends within a quarter of a second of its time running out, its job
   ending or being deleted, its key being revoked, its member being removed, or the service being told
-  to stop. A session that has logged out isn't given the job. On the built server, with a second's
-  leeway, waits end on time even when there are more than there's room for, and another team can still
-  read and wait.
+  to stop. A session that has logged out isn't given the job. Generated crowds of waits make no wait,
+  read or login late. Nor do 250 teams' on the built server, with a second's leeway, where a team also
+  has four held beside 30 teams' floods.
+- **Repeats.** Generated writes of every kind, with new teams and keys, are limited as a plain count
+  says, through restarts. On the built server, a team makes 20,000, and its first is still remembered.
+- **Teams and accounts.** The limits on teams match a plain count as teams change hands. On the built
+  server with its memory full, a deleted account's keys stop within 10 seconds, and its room is freed.
 - **Room.** Generated submissions, deletions and restarts get the answers that a plain count gives.
   On the built server with 512 MB, a team uses its allowance after another account's 100 teams take
   all they can, and 101 teams use theirs with the shared limit reached, even if the workers fall behind
-  or the results are long.
+  or the results are long. A team also uses its allowance after one account's remembered writes and
+  200 teams' jobs have taken all they can.
 - **Access.** No route shows or changes another team's data, or tells an outsider that a case was
   submitted, except that 507 `service_full` shows when all teams together have reached the limit. Only
   members make, list and revoke keys, and revoked keys and removed members lose access.
-- **Checked on every change:** the quotas, that the count of all teams' items adds up, and that nobody
-  leaves a team to deleted accounts. Those aren't proved. The proved rules on saved data are checked
+- **Checked on every change:** the quotas, the limits on teams, that the count of all teams' items adds
+  up, that nobody leaves a team to deleted accounts, and that deleting a team or removing another member
+  leaves none of their keys for it. Those aren't proved. The proved rules on saved data are checked
   too, except that a step is on its job's own run, which would mean running each slice twice.
+
+`stet test --scripts` leaves out slow/repeats.stet, in which one account sends half a million
+idempotency keys. After `stet build`, run it from an empty folder:
+
+    project=$PWD; stet build slow/repeats.stet --dev -o tmp/slow
+    cd $(mktemp -d) && PROGRAM=$project/tmp/main PORT=8123 URL=http://127.0.0.1:8123 $project/tmp/slow
