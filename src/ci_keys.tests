@@ -132,3 +132,35 @@ test "removing someone revokes their keys for that team, but leaving or deleting
     }
   })
 }
+
+test "a key that was left behind is revoked only if its maker rejoins and is removed, and for good" {
+  with_server(() => {
+    (ann, bo) = (sign_up("ann"), sign_up("bo"))
+    team = create_team(ann, "Red")
+    (_, seat) = (new_key(ann, team), add_to_team(ann, team, bo))
+    (script, _) = new_key(bo, team)
+    expect bo.delete(seat).status() == 204
+    expect ann.delete(seat).status() == 404 and script.get("{team}/jobs").status() == 200
+
+    _ = add_to_team(ann, team, bo)
+    expect ann.delete(seat).status() == 204 and script.get("{team}/jobs").status() == 401
+    _ = add_to_team(ann, team, bo)
+    expect script.get("{team}/jobs").status() == 401
+  })
+}
+
+test "a team can have 100 keys, and revoking one makes room for one" {
+  with_server(() => {
+    ann = sign_up("ann")
+    team = create_team(ann, "Red")
+    (_, first_key) = new_key(ann, team)
+    make_key = ann.new_request("POST", "{team}/keys", `{"label":"ci"}`)
+    for _ in 0..99 { expect make_key.send().status() == 201 }
+    refusal = make_key.send()
+    expect refusal.status() == 409 and refusal.text_at("error") == "too_many_keys"
+
+    expect ann.delete(first_key).status() == 204
+    expect make_key.send().status() == 201
+    expect make_key.send().text_at("error") == "too_many_keys"
+  })
+}

@@ -50,6 +50,19 @@ test "a case is refused unless it fails a property of the catalog" {
   })
 }
 
+test "a label can have 200 bytes, however few characters that is" {
+  with_server(() => {
+    ann = sign_up("ann")
+    team = create_team(ann, "Red")
+    (script, _) = new_key(ann, team)
+    (jobs, label) = ("{team}/jobs", "é".repeat(100))
+    accepted = script.post(jobs, case_json(:no_equal_neighbors, [4, 9, 9], label))
+    expect accepted.status() == 201 and accepted.text_at("label") == label
+    expect script.post(jobs, case_json(:no_equal_neighbors, [4, 9, 9], "{label}x")).status() == 400
+    expect script.get(jobs).int_at("jobs.size") == 1
+  })
+}
+
 fn pair_with_limits(limits: Str) -> Text {
   "\{\"property\":\{\"name\":\"no_equal_neighbors\"},\"vector\":[1,1],\"limits\":{limits}}"
 }
@@ -138,6 +151,27 @@ test "jobs are listed newest first, a page at a time, until they're deleted" {
     expect stored_rows("jobs").size == 2
     expect ann.delete(team).status() == 204
     expect stored_rows("jobs").is_empty()
+  })
+}
+
+fn ids_on(page: scenarios.Reply) -> List<Text> {
+  List.filled_by(page.int_at("jobs.size"), i => page.text_at("jobs.{i}.id"))
+}
+
+test "a page has 50 jobs, unless it's given a limit from 1 to 200" {
+  with_server(() => {
+    ann = sign_up("ann")
+    team = create_team(ann, "Red")
+    (script, _) = new_key(ann, team)
+    (jobs, case) = ("{team}/jobs", case_json(:no_equal_neighbors, [4, 9, 9]))
+    newest_first = List.filled_by(51, _ => script.post(jobs, case).text_at("id")).reversed()
+
+    first = script.get(jobs)
+    second = script.get("{jobs}?from={first.text_at("next").percent_encode()}")
+    expect ids_on(first) == newest_first[..50]
+    expect ids_on(second) == newest_first[50..] and second.json_at("next") == "null"
+    expect ids_on(script.get("{jobs}?limit=200")) == newest_first
+    for limit in [0, 201] { expect script.get("{jobs}?limit={limit}").status() == 400 }
   })
 }
 

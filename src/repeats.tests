@@ -1,9 +1,13 @@
 import settings
 import tasks
 import server/scenarios { Call, TestClient, kill, move_clock, start, stored_rows, wait }
+import ./limits { Limits }
 import ./main as service
 import ./room { SharedLimit }
-import ./scenes { add_to_team, case_json, create_team, log_in, new_key, sign_up, submit_case }
+import ./scenes {
+  add_to_team, case_json, create_team, limited_json, log_in, new_key, sign_up, submit_case,
+  with_server,
+}
 import ./workers
 
 with scenarios
@@ -194,5 +198,72 @@ test "someone who has left and the keys that they left behind don't share their 
     expect use_up(scripts[0], teams[0]) == 103 and use_up(scripts[1], teams[1]) == 100
     if not is_ann_first { expect use_up(ann, own) == 3 }
     expect use_up(bo, teams[0]) == 3
+  })
+}
+
+test "a repeat gets exactly its first reply, even once its job is done and deleted" {
+  with_server(() => {
+    ann = sign_up("ann")
+    team = create_team(ann, "Red")
+    (script, _) = new_key(ann, team)
+    case = limited_json(:no_equal_neighbors, [4, 9, 9], Limits { only_submitted: true })
+    call = once(script, "r").new_request("POST", "{team}/jobs", case)
+    first = call.send()
+    expect first.status() == 201 and first.text_at("status") == "shrinking"
+
+    job = "{team}/jobs/{first.text_at("id")}"
+    done = script.get("{job}?wait=20")
+    expect (done.json_at("result"), done.json_at("positions")) == ("[9,9]", "[1,2]")
+    expect script.delete(job).status() == 204
+
+    repeat = call.send()
+    expect repeat.status() == 201 and repeat.body == first.body
+    expect script.get("{team}/jobs").int_at("jobs.size") == 0
+  })
+}
+
+test "the same idempotency-key from another of the team's keys is a new write" {
+  with_server(() => {
+    ann = sign_up("ann")
+    team = create_team(ann, "Red")
+    scripts = List.filled_by(2, _ => new_key(ann, team).0)
+    case = case_json(:no_equal_neighbors, [4, 9, 9])
+    replies = scripts.map(script => once(script, "r").post("{team}/jobs", case))
+    expect replies.all(reply => reply.status() == 201)
+    expect replies[0].text_at("id") != replies[1].text_at("id")
+    expect ann.get("{team}/jobs").int_at("jobs.size") == 2
+  })
+}
+
+test "a repeat of making a key makes no other, and doesn't show the first again" {
+  with_server(() => {
+    ann = sign_up("ann")
+    team = create_team(ann, "Red")
+    _ = new_key(ann, team)
+    call = once(ann, "k").new_request("POST", "{team}/keys", `{"label":"nightly"}`)
+    (first, repeat) = (call.send(), call.send())
+    expect first.status() == 201
+    expect repeat.status() == 409 and repeat.text_at("error") == "already_done"
+    expect not repeat.contains(first.text_at("key"))
+    expect ann.get("{team}/keys").int_at("keys.size") == 2
+  })
+}
+
+test "a key's writes are remembered, and it can make more, once its maker's account is deleted" {
+  with_server(() => {
+    (ann, bo) = (sign_up("ann"), sign_up("bo"))
+    team = create_team(ann, "Red")
+    _ = (new_key(ann, team), add_to_team(ann, team, bo))
+    (script, _) = new_key(bo, team)
+    (jobs, case) = ("{team}/jobs", case_json(:no_equal_neighbors, [4, 9, 9]))
+    first = once(script, "one").post(jobs, case)
+    expect bo.delete("/me").status() == 204
+    wait(10s)
+    start([])
+
+    repeat = once(script, "one").post(jobs, case)
+    expect repeat.status() == 201 and repeat.body == first.body
+    expect once(script, "two").post(jobs, case).status() == 201
+    expect ann.get(jobs).int_at("jobs.size") == 2
   })
 }
