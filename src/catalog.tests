@@ -1,5 +1,4 @@
-const lowest = Int.min_value()
-const highest = Int.max_value()
+import ./samples { highest, lowest, sum_under }
 
 test "sorted after insertion" {
   property = Property.sorted_after_insertion(Insertion { value: each(-9, 2, 9) })
@@ -8,8 +7,6 @@ test "sorted after insertion" {
 }
 
 expect inserted([1, 5, 3], 4) == [1, 4, 5, 3]
-
-fn sum_under(bound: Int) -> Property { :sum_under_bound(Limit { bound }) }
 
 test "a sum that reaches the bound isn't under it" {
   expect sum_under(10).holds_for([4, 5]) and not sum_under(10).holds_for([4, 6])

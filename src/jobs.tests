@@ -3,8 +3,8 @@ import server/scenarios {
   TestClient, anonymous, power_loss, set_disk_fault, start, stored_rows, wait,
 }
 import server/two_worlds
-import ./catalog { Limit }
 import ./limits { Limits, MinLength }
+import ./samples { sum_under }
 import ./scenes {
   add_to_team, case_json, create_team, limited_json, new_key, sign_up, submit_case, with_server,
 }
@@ -178,7 +178,7 @@ test "a page has 50 jobs, unless it's given a limit from 1 to 200" {
 // Submits a case whose result is as long as its vector, and returns the job's id.
 fn submit_long(client: TestClient, jobs: Str, length: MinLength, only_submitted: Bool) -> Text {
   limits = Limits { min_length: length, only_submitted }
-  case = limited_json(:sum_under_bound(Limit { bound: 0 }), List.filled(length, 7), limits)
+  case = limited_json(sum_under(0), List.filled(length, 7), limits)
   client.post(jobs, case).text_at("id")
 }
 

@@ -6,7 +6,7 @@ import server/rules
 import server/saved_state
 import server/store
 import ./limits { Limits }
-import ./scenes { extreme_cases }
+import ./samples { extreme_cases }
 import ./search { Search }
 import ./state { Job }
 

@@ -1,5 +1,4 @@
-const lowest = Int.min_value()
-const highest = Int.max_value()
+import ./samples { highest, lowest }
 
 test "a run is dropped, as far as the vector goes" {
   expect Move.drop(1, 2).applied_to([1, 2, 3, 4]) == some([1, 4])

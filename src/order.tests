@@ -1,5 +1,4 @@
-const lowest = Int.min_value()
-const highest = Int.max_value()
+import ./samples { highest, lowest }
 
 test comes_before {
   [9], [0, 0]         => true

@@ -1,9 +1,9 @@
 import settings
 import tasks
 import server/scenarios { TestClient, becomes_true, kill, set_disk_fault, start }
-import ./catalog { Limit }
 import ./limits { Limits }
 import ./main as service
+import ./samples { sum_under }
 import ./scenes { case_json, create_team, limited_json, new_key, sign_up, submit_case }
 import ./workers
 
@@ -32,9 +32,7 @@ fn with_shared_limit(load: Load, scene: fn()) {
 }
 
 // This fails its property at any length, even 0, and shrinks at once.
-fn zeros(length: Size) -> Text {
-  case_json(:sum_under_bound(Limit { bound: 0 }), List.filled(length, 0))
-}
+fn zeros(length: Size) -> Text { case_json(sum_under(0), List.filled(length, 0)) }
 
 type TeamNumber = Int where 0 <= it < 3
 

@@ -1,22 +1,9 @@
 // Helpers for the tests that run the real server on a simulated network, disk and clock.
 import json
 import server/scenarios { TestClient, anonymous, as_user }
-import ./catalog { Insertion, Limit, Property }
+import ./catalog { Property }
 import ./limits { Limits }
 import ./main
-
-const lowest = Int.min_value()
-const highest = Int.max_value()
-
-// Failing cases of each property, whose sums and gaps don't fit in an Int.
-pub const extreme_cases: List<(Property, List<Int>)> = [
-  (:sorted_after_insertion(Insertion { value: lowest }), [lowest, 0, highest, lowest, -1]),
-  (:sorted_after_insertion(Insertion { value: highest }), [-5, highest, highest - 9]),
-  (:sum_under_bound(Limit { bound: highest }), [highest - 1, lowest, highest - 1, highest]),
-  (:sum_under_bound(Limit { bound: (1 << 53) + 1 }), [highest, highest, highest, lowest]),
-  (:sum_under_bound(Limit { bound: lowest }), [lowest, lowest, highest, highest]),
-  (:no_equal_neighbors, [highest, lowest, lowest, highest, -1]),
-]
 
 pub fn with_server(scene: fn()) { scenarios.run(main.main, scene) }
 

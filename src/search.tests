@@ -1,11 +1,7 @@
-import ./catalog { Insertion, Limit }
-import ./scenes { extreme_cases }
+import ./catalog { Insertion }
+import ./samples { extreme_cases, highest, lowest, sum_under }
 
-const lowest = Int.min_value()
-const highest = Int.max_value()
 const sorted = Property.sorted_after_insertion(Insertion { value: 3 })
-
-fn sum_under(bound: Int) -> Property { :sum_under_bound(Limit { bound }) }
 
 fn shrunk(property: Property, take vector: List<Int>) -> Search {
   run_to_end(Search.start(property, vector) else panic("the test's vector fails"))

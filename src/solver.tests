@@ -1,11 +1,8 @@
-import ./catalog { Insertion, Limit }
+import ./catalog { Insertion }
 import ./limits { MinLength }
+import ./samples { highest, lowest, sum_under }
 
-const lowest = Int.min_value()
-const highest = Int.max_value()
 const sorted = Property.sorted_after_insertion(Insertion { value: 4 })
-
-fn sum_under(bound: Int) -> Property { :sum_under_bound(Limit { bound }) }
 
 fn solved(property: Property, limits: Limits, vector: [Int]) -> List<Int> {
   expect not property.holds_for(vector) and limits.first_breach(vector) is none
@@ -103,7 +100,9 @@ fn all_picks(length: Size) -> List<List<Int>> {
 
 fn items_of(pick: [Int], vector: [Int]) -> List<Int> { pick.map(at => vector[at]) }
 
-// The ticket's rule, by trying every way to remove items.
+// The positions that `only_submitted` should give, found by trying every way to remove items. As
+// few are kept as can fail: the largest for a sum, earliest first, and otherwise the earliest
+// stretch.
 fn picked_by_brute_force(property: Property, min_length: Int, vector: [Int]) -> List<Int>? {
   failing = all_picks(vector.size).filter(pick => {
     pick.size >= min_length and not property.holds_for(items_of(pick, vector))

@@ -1,7 +1,8 @@
 // These tests break each rule in `State.rules` on purpose. The routes never do, so nothing else
 // would notice if a rule were weakened or removed.
-import ./catalog { Limit, Property }
+import ./catalog { Property }
 import ./limits { Limits }
+import ./samples { sum_under }
 
 with settings.Given =
   settings.give(SharedLimit { load: Load { jobs: 10_050, items: 10_200_000 }, daily_writes: 0 })
@@ -159,7 +160,7 @@ test "a job only goes forward, on the case that was submitted" {
   expect not may_save(step_of([7, 7], 2), step_of([7, 7], 1))
   expect not may_save(start, step_of([8, 8], 1), submitted: [8, 8])
   expect not may_save(start, step_of([7, 7], 1), submitted: [8, 8])
-  expect not may_save(start, step_of([7, 7], 1, :sum_under_bound(Limit { bound: 1 })))
+  expect not may_save(start, step_of([7, 7], 1, sum_under(1)))
 }
 
 // The next three borrow steps from other vectors' searches, each of which is wrong in just one way.

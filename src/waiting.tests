@@ -1,8 +1,8 @@
 import server/scenarios { Reply, TestClient, day, send_sigterm, set_disk_fault, start, wait }
-import ./catalog { Limit, Property }
 import ./limits { Limits }
 import ./main
 import ./room
+import ./samples { sum_under_100 }
 import ./scenes {
   add_to_team, create_team, limited_json, log_in, new_key, sign_up, submit_case, with_server,
 }
@@ -10,7 +10,6 @@ import ./workers
 
 with scenarios
 
-const sum_under_100 = Property.sum_under_bound(Limit { bound: 100 })
 const at_once = 20ms
 const promptly = 250ms
 

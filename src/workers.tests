@@ -3,17 +3,15 @@ import sim
 import server/scenarios {
   TestClient, becomes_true, kill, power_loss, send_sigterm, set_disk_fault, start, wait,
 }
-import ./catalog { Insertion, Limit, Property }
+import ./catalog { Insertion, Property }
 import ./limits { Limits }
 import ./main
-import ./scenes {
-  case_json, create_team, extreme_cases, limited_json, sign_up, submit_case, with_server,
-}
+import ./samples { extreme_cases, sum_under, sum_under_100 }
+import ./scenes { case_json, create_team, limited_json, sign_up, submit_case, with_server }
 import ./room
 
 with scenarios
 
-const sum_under_100 = Property.sum_under_bound(Limit { bound: 100 })
 const long_sum: List<Int> = [60, -7, 60, 3, 900, -41]
 
 fn with_pool(workers: Int, slice_size: Int, scene: fn()) {
@@ -46,7 +44,7 @@ test "a case of each property is shrunk at once" {
       (:sorted_after_insertion(Insertion { value: 4 }), [1, 5, 90, 70, 200], "[0,-1]"),
       (sum_under_100, long_sum, "[100]"),
       (sum_under_100, [100], "[100]"),
-      (:sum_under_bound(Limit { bound: 0 }), [], "[]"),
+      (sum_under(0), [], "[]"),
       (:no_equal_neighbors, [4, 9, 9, 4], "[0,0]"),
     ]
 
@@ -181,7 +179,7 @@ const limited_cases: List<(Property, List<Int>, Limits, Text, Text)> = [
     "[45,60,45,3]",
     "[0,1,3,4]",
   ),
-  (:sum_under_bound(Limit { bound: 0 }), [5, -2], only_submitted, "[]", "[]"),
+  (sum_under(0), [5, -2], only_submitted, "[]", "[]"),
 ]
 
 test "a job stays within its limits, and ends the same way if the server is killed as it runs" {
