@@ -1,26 +1,12 @@
-import settings
 import tasks
 import server/scenarios { Call, TestClient, kill, move_clock, start, stored_rows, wait }
 import ./limits { Limits }
-import ./main as service
-import ./room { SharedLimit }
 import ./scenes {
   add_to_team, case_json, create_team, limited_json, log_in, new_key, sign_up, submit_case,
-  with_server,
+  with_server, with_settings,
 }
-import ./workers
 
 with scenarios
-
-// This has to be called `main`, as in room.tests.
-fn main() {
-  daily_writes = settings.int("DAILY_WRITES", 0, 1_000) else panic("the scene sets it")
-  service.serve(workers.pool_from_settings(), SharedLimit { load: room.quota, daily_writes })
-}
-
-fn with_daily_writes(limit: Int, scene: fn()) {
-  scenarios.run(main, settings: ["DAILY_WRITES={limit}"], scene)
-}
 
 fn once(client: TestClient, key: Str) -> TestClient { client.with_header("idempotency-key", key) }
 
@@ -66,7 +52,7 @@ type Step = write(Write) | write_thrice(Write) | restart | pass_13_hours
 type Steps = List<Step> where it.size <= 8
 
 fn expect_limited_to_two(steps: [Step]) {
-  with_daily_writes(2, () => {
+  with_settings(["DAILY_WRITES=2"], () => {
     var ann = sign_up("ann"), hour = 0, sent = 0, hours_of_writes = List<Int>()
     bo = sign_up("bo")
     for step in steps {
@@ -112,7 +98,7 @@ test "each kind of write counts toward the remembered writes" {
 }
 
 test "at the limit, a repeat gets its first reply, and a write with no key is done" {
-  with_daily_writes(2, () => {
+  with_settings(["DAILY_WRITES=2"], () => {
     ann = sign_up("ann")
     team = create_team(ann, "Red")
     calls = [
@@ -144,7 +130,7 @@ test "at the limit, a repeat gets its first reply, and a write with no key is do
 }
 
 test "a write is remembered and counted for 24 hours, and then takes no room" {
-  with_daily_writes(1, () => {
+  with_settings(["DAILY_WRITES=1"], () => {
     ann = sign_up("ann")
     team = create_team(ann, "Red")
     first = once(ann, "first").new_request("POST", "{team}/jobs", pair())
@@ -161,7 +147,7 @@ test "a write is remembered and counted for 24 hours, and then takes no room" {
 }
 
 test "when an account's keys race for its last remembered write, one gets it" {
-  with_daily_writes(1, () => {
+  with_settings(["DAILY_WRITES=1"], () => {
     ann = sign_up("ann")
     teams = List.filled_by(3, _ => create_team(ann, "A team"))
     scripts = teams.map(team => new_key(ann, team).0)
@@ -184,7 +170,7 @@ fn use_up(client: TestClient, team: Str) -> Int {
 
 test "someone who has left and the keys that they left behind don't share their remembered writes" {
   is_ann_first = each(false, true)
-  with_daily_writes(3, () => {
+  with_settings(["DAILY_WRITES=3"], () => {
     (ann, bo) = (sign_up("ann"), sign_up("bo"))
     own = create_team(ann, "Own")
     teams = List.filled_by(2, _ => create_team(ann, "Handed over"))

@@ -1,11 +1,10 @@
-import settings
 import tasks
 import server/scenarios { TestClient, becomes_true, kill, set_disk_fault, start }
 import ./limits { Limits }
-import ./main as service
 import ./samples { sum_under }
-import ./scenes { case_json, create_team, limited_json, new_key, sign_up, submit_case }
-import ./workers
+import ./scenes {
+  case_json, create_team, limited_json, new_key, sign_up, submit_case, with_settings,
+}
 
 with scenarios
 
@@ -16,19 +15,8 @@ test "the shared limit grows with the memory, and with 512 MB holds one team's q
   expect quota.is_within(shared_limit_for(512 << 20).load)
 }
 
-// A scene has no memory limit, so this takes the shared limit from its settings. Under any other
-// name, its restarts would keep the last run's default providers, and start no workers.
-fn main() {
-  load = Load {
-    jobs: settings.int("SHARED_JOBS", 0, 1_000_000) else panic("the scene sets it"),
-    items: settings.int("SHARED_ITEMS", 0, 100_000_000) else panic("the scene sets it"),
-  }
-
-  service.serve(workers.pool_from_settings(), SharedLimit { ..shared_limit(), load })
-}
-
 fn with_shared_limit(load: Load, scene: fn()) {
-  scenarios.run(main, settings: ["SHARED_JOBS={load.jobs}", "SHARED_ITEMS={load.items}"], scene)
+  with_settings(["SHARED_JOBS={load.jobs}", "SHARED_ITEMS={load.items}"], scene)
 }
 
 // This fails its property at any length, even 0, and shrinks at once.

@@ -1,11 +1,41 @@
 // Helpers for the tests that run the real server on a simulated network, disk and clock.
 import json
+import settings
 import server/scenarios { TestClient, anonymous, as_user }
 import ./catalog { Property }
 import ./limits { Limits }
-import ./main
+import ./main as service
+import ./room { Load, SharedLimit }
+import ./workers
 
-pub fn with_server(scene: fn()) { scenarios.run(main.main, scene) }
+pub fn with_server(scene: fn()) { scenarios.run(service.main, scene) }
+
+// Runs the server with those settings, each as "NAME=value". They may be its real ones, or those
+// that `main` adds below.
+pub fn with_settings(given: [Str], scene: fn()) { scenarios.run(main, settings: given, scene) }
+
+// A scene has no memory limit, so this has a setting for each limit that the memory would decide.
+// Under any other name, its restarts would keep the last run's default providers, and start no
+// workers.
+fn main() {
+  (pool, shared) = (workers.pool_from_settings(), room.shared_limit())
+  load = Load {
+    jobs: settings.int("SHARED_JOBS", 0, 1_000_000) else shared.load.jobs,
+    items: settings.int("SHARED_ITEMS", 0, 100_000_000) else shared.load.items,
+  }
+
+  service.serve(
+    workers.Pool {
+      ..pool,
+      max_feeders: settings.int("MAX_FEEDERS", 1, 1_000) else pool.max_feeders,
+    },
+    SharedLimit {
+      load,
+      daily_writes: settings.int("DAILY_WRITES", 0, 1_000) else shared.daily_writes,
+    },
+    settings.int("MAX_LONG_RUNNING", 1, 1_000),
+  )
+}
 
 pub fn sign_up(name: Str) -> TestClient { signed_in_by("/join", name) }
 pub fn log_in(name: Str) -> TestClient { signed_in_by("/login", name) }

@@ -1,12 +1,10 @@
 import server/scenarios { Reply, TestClient, day, send_sigterm, set_disk_fault, start, wait }
 import ./limits { Limits }
-import ./main
-import ./room
 import ./samples { sum_under_100 }
 import ./scenes {
   add_to_team, create_team, limited_json, log_in, new_key, sign_up, submit_case, with_server,
+  with_settings,
 }
-import ./workers
 
 with scenarios
 
@@ -241,15 +239,6 @@ test "waits count as open requests, until their clients hang up" {
   })
 }
 
-// That's a 32nd of the slots that 512 MB gives, so three teams here stand for 101 there.
-fn serve_with_48_slots() -> u8 {
-  main.serve(workers.Pool { workers: 1, slice_size: 1 }, room.shared_limit(), 48) catch _ {
-    return 1
-  }
-
-  0
-}
-
 table Burst | waits: Size {
   one       | 1
   four      | 4
@@ -261,7 +250,8 @@ type Bursts = List<Burst> where it.size <= 14
 
 // Each team sends one burst, just after the team before it.
 fn expect_waits_shared(bursts: [Burst]) {
-  scenarios.run(serve_with_48_slots, () => {
+  // That's a 32nd of the slots that 512 MB gives, so three teams here stand for 101 there.
+  with_settings(["MAX_LONG_RUNNING=48", "WORKERS=1", "SLICE_ATTEMPTS=1"], () => {
     (ann, bo) = (sign_up("ann"), sign_up("bo"))
     finished = submit_case(bo, create_team(bo, "Blue"), sum_under_100, [60, -7, 60, 3])
     expect timed_get(bo, "{finished}?wait=20").is_done()

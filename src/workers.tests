@@ -5,17 +5,17 @@ import server/scenarios {
 }
 import ./catalog { Insertion, Property }
 import ./limits { Limits }
-import ./main
 import ./samples { extreme_cases, sum_under, sum_under_100 }
-import ./scenes { case_json, create_team, limited_json, sign_up, submit_case, with_server }
-import ./room
+import ./scenes {
+  case_json, create_team, limited_json, sign_up, submit_case, with_server, with_settings,
+}
 
 with scenarios
 
 const long_sum: List<Int> = [60, -7, 60, 3, 900, -41]
 
 fn with_pool(workers: Int, slice_size: Int, scene: fn()) {
-  scenarios.run(main.main, settings: ["WORKERS={workers}", "SLICE_ATTEMPTS={slice_size}"], scene)
+  with_settings(["WORKERS={workers}", "SLICE_ATTEMPTS={slice_size}"], scene)
 }
 
 fn is_done(client: TestClient, job: Str) -> Bool { client.get(job).text_at("status") == "done" }
@@ -310,41 +310,33 @@ fn submit_one_each(crowd: [(TestClient, Text)]) -> List<Text> {
 type Few = Int where 1 <= it <= 4
 type Backlogs = List<Few> where 2 <= it.size <= 6
 
-fn serve_with(pool: Pool) -> u8 {
-  main.serve(pool, room.shared_limit()) catch _ { return 1 }
-  0
-}
-
 test "every team gets its turns and its results, however few feeders there's room for" (
   workers: Few,
   max_feeders: Few,
   backlogs: Backlogs,
 ) {
   set_time_limit(5m)
-  scenarios.run(
-    () => serve_with(Pool { workers, slice_size: 2, max_feeders }),
-    () => {
-      ann = sign_up("ann")
-      teams = backlogs.map(_ => create_team(ann, "A team"))
-      set_disk_fault(:slow(100ms))
-      jobs = tasks.map_index(teams.size, i => {
-        tasks.map_index(backlogs[i], _ => submit_case(ann, teams[i], sum_under_100, long_sum))
-      })
+  with_settings(["WORKERS={workers}", "SLICE_ATTEMPTS=2", "MAX_FEEDERS={max_feeders}"], () => {
+    ann = sign_up("ann")
+    teams = backlogs.map(_ => create_team(ann, "A team"))
+    set_disk_fault(:slow(100ms))
+    jobs = tasks.map_index(teams.size, i => {
+      tasks.map_index(backlogs[i], _ => submit_case(ann, teams[i], sum_under_100, long_sum))
+    })
 
-      // No job can end in this time. A team with several can use every worker in its turn.
-      before = teams.map(team => total_attempts(ann, team))
-      wait(4s)
-      turns = List.filled_by(teams.size, i => (total_attempts(ann, teams[i]) - before[i]) / 2)
-      for own in turns {
-        expect own >= 1 and turns.all(other => other <= workers * (own + 2))
-      }
+    // No job can end in this time. A team with several can use every worker in its turn.
+    before = teams.map(team => total_attempts(ann, team))
+    wait(4s)
+    turns = List.filled_by(teams.size, i => (total_attempts(ann, teams[i]) - before[i]) / 2)
+    for own in turns {
+      expect own >= 1 and turns.all(other => other <= workers * (own + 2))
+    }
 
-      set_disk_fault(:ok)
-      for job in jobs.flat_map(own => own) {
-        expect_uninterrupted_result(ann, job, sum_under_100, long_sum)
-      }
-    },
-  )
+    set_disk_fault(:ok)
+    for job in jobs.flat_map(own => own) {
+      expect_uninterrupted_result(ann, job, sum_under_100, long_sum)
+    }
+  })
 }
 
 // The work at each stage, when that many teams have a job each. Simulated work takes no time, so
