@@ -22,7 +22,7 @@ data KeyList is Json { keys: List<api_keys.Key> }
 fn create(caller: SignedIn<Text>, request: Request, team: Str, new: NewKey) -> Response {
   // Check this first too, or a 409 for too many keys would tell an outsider about the team.
   _ = access.as_member(database.state(), caller, team)
-  is_remembered = repeats.has_key(request)
+  is_remembered = repeats.has_idempotency_key(request)
   api_keys.create(
     request,
     caller,
@@ -32,7 +32,7 @@ fn create(caller: SignedIn<Text>, request: Request, team: Str, new: NewKey) -> R
     password_grace: 600s,
     (state, tx, key) => {
       access.permit_member(state, tx, team)
-      if is_remembered { repeats.count(edit state, edit tx, caller) }
+      if is_remembered { repeats.record_or_refuse(edit state, edit tx, caller) }
       Created(key).respond()
     },
     rights: :team(team),

@@ -45,13 +45,21 @@ fn sign_in(request: http.SignInRequest) -> auth.SignIn<Text> {
   members.identify_caller(request, database.members())
 }
 
-pub fn main() { serve(workers.pool_from_settings(), room.shared_limit()) }
+pub fn main() {
+  memory = room.memory_limit()
+  serve(
+    workers.pool_from_settings(),
+    room.shared_limit_for(memory),
+    repeats.write_limit_for(memory),
+  )
+}
 
 // Without `max_long_running`, the memory limit decides how many slots there are for waits and
 // logins.
 pub fn serve(
   pool: workers.Pool,
   shared_limit: room.SharedLimit,
+  write_limit: repeats.WriteLimit,
   max_long_running: http.Count? = none,
 ) {
   system.private_file_modes()  // so that this machine's other users can't read what it saves
@@ -69,6 +77,7 @@ pub fn serve(
   // Check the settings first, since opening the data may upgrade it, and that can't be undone.
   http_config.validate(host)
   with settings.Given = settings.give(shared_limit),
+      settings.Given = settings.give(write_limit),
       saved_state.Store = database.open(store_options) {
     cores.each(config.core_count(port), _ => {
       http.serve(

@@ -8,10 +8,19 @@ import server/api_keys
 import server/http { Created, Reply, Request, Response, SignedIn }
 import server/rules
 import server/saved_state { Tx }
-import ./room { SharedLimit }
-import ./state { database, Remembered, State, key_in_use }
+import ./state { database, Remembered, State, ci_key_in_use }
 
 pub const remembered_for = 24h
+
+// How many writes with an idempotency-key each account can make in 24 hours.
+pub data WriteLimit { per_account: Int }
+
+pub fn write_limit_for(memory_bytes: Int) -> WriteLimit {
+  WriteLimit { per_account: 50 * (memory_bytes >> 20) }
+}
+
+// Enough for a team to submit a whole allowance of jobs each day.
+const fallback_writes_per_team = 100
 
 const sweep_interval = 1m
 const sweep_size = 1_000
@@ -22,23 +31,24 @@ pub inline fn write(
   caller: SignedIn<Text>,
   change: saved_state.Edit<State, Response>,
 ) -> Response {
-  is_remembered = has_key(request)
+  is_remembered = has_idempotency_key(request)
   database.write(request, caller, (state, tx) => {
     response = change(edit state, edit tx)
-    if is_remembered { count(edit state, edit tx, caller) }
+    if is_remembered { record_or_refuse(edit state, edit tx, caller) }
     response
   })
 }
 
-// A malformed key counts as one, and is left for the store to refuse in its own words.
-pub fn has_key(request: Request) -> Bool {
+// A malformed header counts as one, and is left for the store to refuse in its own words.
+pub fn has_idempotency_key(request: Request) -> Bool {
   key = request.header("idempotency-key") catch _ { return true }
   key is not none
 }
 
-// Counts this change as a remembered write, or fails with 429.
-pub fn count(edit state: State, edit tx: Tx, caller: SignedIn<Text>) {
-  budget = budgets_for(state, tx, caller).first_where(it => it.has_room(state, tx.now))
+// Saves a row that counts this change toward one of the caller's budgets, or fails with 429 if
+// they're all used up.
+pub fn record_or_refuse(edit state: State, edit tx: Tx, caller: SignedIn<Text>) {
+  budget = budgets_for(state, tx, caller).first_where(it => it.has_writes_left(state, tx.now))
     else fail error.new(
       429,
       "Too many writes have had an idempotency-key in the last 24 hours.",
@@ -49,21 +59,21 @@ pub fn count(edit state: State, edit tx: Tx, caller: SignedIn<Text>) {
 
 data Budget { name: Text, limit: Int }
 
-fn Budget.has_room(self, state: State, now: Moment) -> Bool {
+fn Budget.has_writes_left(self, state: State, now: Moment) -> Bool {
   state.remembered.all().under(@name).after((@name, now - remembered_for)).count() < @limit
 }
 
-// A key's writes are its maker's. Once they've left its team, neither may use up the other's, so
+// A CI key's writes are its maker's. Once they've left its team, neither may use up the other's, so
 // the keys that they left behind get a second budget. Other teams may have such keys too, so each
-// team has a few writes of its own to fall back on.
+// team has a few writes of its own to fall back on. The names are saved, so don't change them.
 fn budgets_for(state: State, tx: Tx, caller: SignedIn<Text>) -> List<Budget> {
-  limit = settings.Given<SharedLimit>.get().daily_writes
+  limit = settings.Given<WriteLimit>.get().per_account
   team = api_keys.team_of(tx.members, caller) else return [Budget { name: tx.user_id, limit }]
-  maker = key_in_use(team, tx)?.creator else panic("a team's key has a maker")
+  maker = ci_key_in_use(team, tx)?.creator else panic("a team's key has a maker")
   if state.is_member(team, maker) { return [Budget { name: maker, limit }] }
   [
     Budget { name: "left by {maker}", limit },
-    Budget { name: "team {team}", limit: room.allowance.jobs },
+    Budget { name: "team {team}", limit: fallback_writes_per_team },
   ]
 }
 

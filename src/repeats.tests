@@ -8,6 +8,8 @@ import ./scenes {
 
 with scenarios
 
+expect write_limit_for(512 << 20).per_account == 25_600
+
 fn once(client: TestClient, key: Str) -> TestClient { client.with_header("idempotency-key", key) }
 
 fn pair() -> Text { case_json(:no_equal_neighbors, [7, 7]) }

@@ -12,22 +12,18 @@ pub fn Load.is_within(self, limit: Load) -> Bool { @jobs <= limit.jobs and @item
 pub const quota = Load { jobs: 10_000, items: 10_000_000 }
 pub const allowance = Load { jobs: 100, items: 100_000 }
 
-// `daily_writes` is how many writes with an idempotency-key one account can make in 24 hours.
-pub data SharedLimit { load: Load, daily_writes: Int }
+// What all teams together may keep.
+pub data SharedLimit { load: Load }
 
 // With 512 MiB this is just over one team's quota, and takes about a quarter of the memory. That
 // leaves as much again for 101 allowances, and room for the jobs that are still shrinking.
 pub fn shared_limit_for(memory_bytes: Int) -> SharedLimit {
   mebibytes = memory_bytes >> 20
-  SharedLimit {
-    load: Load { jobs: 50 * mebibytes, items: 20_000 * mebibytes },
-    daily_writes: 50 * mebibytes,
-  }
+  SharedLimit { load: Load { jobs: 50 * mebibytes, items: 20_000 * mebibytes } }
 }
 
-pub fn shared_limit() -> SharedLimit {
-  shared_limit_for(runtime.read(:memory_limit) else system.no_limit)
-}
+// In bytes.
+pub fn memory_limit() -> Int { runtime.read(:memory_limit) else system.no_limit }
 
 // The store refuses new data once 75% of the memory is in use. This stops short of that, and by
 // more for a longer case, so that there's room to read and save those that arrive with it.

@@ -11,7 +11,6 @@ with scenarios
 test "the shared limit grows with the memory, and with 512 MB holds one team's quota" {
   expect shared_limit_for(512 << 20).load == Load { jobs: 25_600, items: 10_240_000 }
   expect shared_limit_for(2 << 30).load == Load { jobs: 102_400, items: 40_960_000 }
-  expect shared_limit_for(512 << 20).daily_writes == 25_600
   expect quota.is_within(shared_limit_for(512 << 20).load)
 }
 

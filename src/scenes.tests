@@ -5,37 +5,33 @@ import server/scenarios { TestClient, anonymous, as_user }
 import ./catalog { Property }
 import ./limits { Limits }
 import ./main as service
-import ./room { Load, SharedLimit }
+import ./repeats
+import ./room
 import ./workers
 
 pub fn with_server(scene: fn()) { scenarios.run(service.main, scene) }
 
 // Runs the server with those settings, each as "NAME=value". They may be its real ones, or those
 // that `main` adds below.
-pub fn with_settings(given: [Str], scene: fn()) { scenarios.run(main, settings: given, scene) }
+pub fn with_settings(variables: [Str], scene: fn()) {
+  scenarios.run(main, settings: variables, scene)
+}
 
 // A scene has no memory limit, so this has a setting for each limit that the memory would decide.
 // Under any other name, its restarts would keep the last run's default providers, and start no
 // workers.
 fn main() {
-  (pool, shared) = (workers.pool_from_settings(), room.shared_limit())
-  load = Load {
-    jobs: settings.int("SHARED_JOBS", 0, 1_000_000) else shared.load.jobs,
-    items: settings.int("SHARED_ITEMS", 0, 100_000_000) else shared.load.items,
-  }
-
-  service.serve(
-    workers.Pool {
-      ..pool,
-      max_feeders: settings.int("MAX_FEEDERS", 1, 1_000) else pool.max_feeders,
-    },
-    SharedLimit {
-      load,
-      daily_writes: settings.int("DAILY_WRITES", 0, 1_000) else shared.daily_writes,
-    },
-    settings.int("MAX_LONG_RUNNING", 1, 1_000),
-  )
+  var pool = workers.pool_from_settings()
+  var shared_limit = room.shared_limit_for(room.memory_limit())
+  var write_limit = repeats.write_limit_for(room.memory_limit())
+  if given("MAX_FEEDERS") is some(count) { pool.max_feeders = count }
+  if given("SHARED_JOBS") is some(count) { shared_limit.load.jobs = count }
+  if given("SHARED_ITEMS") is some(count) { shared_limit.load.items = count }
+  if given("DAILY_WRITES") is some(count) { write_limit.per_account = count }
+  service.serve(pool, shared_limit, write_limit, settings.int("MAX_LONG_RUNNING", 1, 1_000))
 }
+
+fn given(name: Literal) -> Int? { settings.int(name, 0, 100_000_000) }
 
 pub fn sign_up(name: Str) -> TestClient { signed_in_by("/join", name) }
 pub fn log_in(name: Str) -> TestClient { signed_in_by("/login", name) }

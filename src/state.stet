@@ -363,10 +363,10 @@ pub State is saved_state.Stored {
   }
 }
 
-pub fn is_by_key_of(team: Str, tx: Tx) -> Bool { key_in_use(team, tx) is not none }
+pub fn is_by_key_of(team: Str, tx: Tx) -> Bool { ci_key_in_use(team, tx) is not none }
 
-// The key that this change is made with, if it's one of the team's.
-pub fn key_in_use(team: Str, tx: Tx) -> api_keys.Key? {
+// The CI key that this change is made with, if it's one of the team's.
+pub fn ci_key_in_use(team: Str, tx: Tx) -> api_keys.Key? {
   api_keys.list(tx.members, :team(team)).first_where(key => tx.user_id == "key:{key.id}")
 }
 

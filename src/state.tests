@@ -4,8 +4,7 @@ import ./catalog { Property }
 import ./limits { Limits }
 import ./samples { sum_under }
 
-with settings.Given =
-  settings.give(SharedLimit { load: Load { jobs: 10_050, items: 10_200_000 }, daily_writes: 0 })
+with settings.Given = settings.give(SharedLimit { load: Load { jobs: 10_050, items: 10_200_000 } })
 
 // Returns whether the rules let `user_id` make this edit, when Ann is alone in the red team, which
 // has one job.
