@@ -5,7 +5,8 @@ import server/account
 import server/http { Anyone, NoLimit, Request, Response, SignedIn }
 import server/members
 import server/verbs { Verbs }
-import ./state { database, State }
+import ./deleted_accounts
+import ./state { database }
 
 pub fn add_routes(edit router: http.Router<Text>) {
   router.read("GET /me", me)
@@ -18,9 +19,7 @@ pub fn add_routes(edit router: http.Router<Text>) {
     group.write("DELETE /me", leave)
   })
 
-  database.background(edit router, operator => {
-    members.clean_up_removed(operator, database, State.remove_from_a_team)
-  })
+  database.background(edit router, deleted_accounts.clean_up)
 }
 
 data Me is Json { id: Text, name: Text }

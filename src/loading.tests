@@ -6,6 +6,7 @@ import server/rules
 import server/saved_state
 import server/store
 import ./limits { Limits }
+import ./sample_rows { job_at }
 import ./samples { extreme_cases }
 import ./search { Search }
 import ./state { Job }
@@ -23,17 +24,7 @@ Shelf is saved_state.Stored {
 const shelf = saved_state.Database<Shelf>.new()
 
 fn expect_loaded_as_saved(steps: [Search], submitted: List<Int>) {
-  rows = steps.map(step => {
-    now = Moment.epoch()
-    Private("red", Job {
-      label: "",
-      submitted,
-      submitted_at: now,
-      search: step,
-      waiting_since: now,
-    })
-  })
-
+  rows = steps.map(step => Private("red", job_at(step, submitted)))
   with saved_state.Store = shelf.open_in("data") {
     shelf.change(rules.no_caller(), (state, _) => {
       state.jobs.clear()

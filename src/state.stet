@@ -12,7 +12,6 @@ import ./search { Search }
 const max_teams_made = 100
 const max_teams_joined = 100
 const max_members_per_team = 1_000
-const removal_batch = Load { jobs: 250, items: 50_000 }
 
 pub type Name = Text where not it.is_blank() and it.size <= 200, "must be 1 to 200 bytes of text"
 
@@ -104,9 +103,9 @@ pub fn State.members_of(self, team: Str, accounts: Members) -> List<Member> {
   @seats.all().under(team).keys().filter_map(((_, id)) => accounts.get(id))
 }
 
-fn State.items_of(self, team: Str) -> Size { @jobs.sum_by(it => it.items, team) }
+pub fn State.items_of(self, team: Str) -> Size { @jobs.sum_by(it => it.items, team) }
 
-fn State.all_items(self) -> Size {
+pub fn State.all_items(self) -> Size {
   @item_count else as_count(@teams.all().keys().sum(team => i128(@items_of(team))))
 }
 
@@ -159,51 +158,6 @@ pub fn State.remove_team(edit self, edit tx: Tx, team: Str) {
   _ = @seats.remove_range(:under(team))
   _ = @jobs.remove_range(:under(team))
   api_keys.revoke_team_keys(edit tx, team)
-}
-
-// Takes one step toward getting a deleted account out of its teams, and returns false if it has
-// none left. A team goes with its last member, since nobody could manage it afterward. Each step
-// has to be small, because a full server stops any change that needs more than a few MB.
-pub fn State.remove_from_a_team(edit self, edit tx: Tx, _member_id: Str) -> Bool {
-  tx.allow_when_full()
-  teams = @teams_of(tx.user_id)
-
-  // Every team's keys go before any jobs, which take longer.
-  for team in teams {
-    if not @has_account(team, tx.members)
-        and not api_keys.list(tx.members, :team(team)).is_empty() {
-      api_keys.revoke_team_keys(edit tx, team)
-      return true
-    }
-  }
-
-  team = teams.first() else return false
-  if @seats.count_under(team) > 1 {
-    @seats.remove((team, tx.user_id))
-  } else if @jobs.count_under(team) > 0 {
-    @remove_some_jobs(team)
-  } else {
-    @remove_team(edit tx, team)
-  }
-
-  true
-}
-
-fn State.has_account(self, team: Str, accounts: Members) -> Bool {
-  @seats.all().under(team).any(seat => accounts.get(seat.key().1) is not none)
-}
-
-// Stops at the job that fills a batch.
-fn State.remove_some_jobs(edit self, team: Str) {
-  items_before = @items_of(team)
-  for (_, id) in @jobs.all().under(team).limit(removal_batch.jobs).keys() {
-    invariant every key: (Text, Text) {
-      if @jobs.row(key) is not none { (old @jobs).row(key) is not none }
-    }
-
-    @remove_job(team, id)
-    if items_before - @items_of(team) >= removal_batch.items { return }
-  }
 }
 
 pub State is saved_state.Stored {

@@ -1,7 +1,7 @@
 // These tests break each rule in `State.rules` on purpose. The routes never do, so nothing else
 // would notice if a rule were weakened or removed.
-import ./catalog { Property }
 import ./limits { Limits }
+import ./sample_rows { add_team, job_at, new_account, new_job, step_of }
 import ./samples { sum_under }
 
 with settings.Given = settings.give(SharedLimit { load: Load { jobs: 10_050, items: 10_200_000 } })
@@ -20,11 +20,6 @@ fn is_allowed_from(before: State, user_id: Str, make_edit: fn(edit State)) -> Bo
   make_edit(edit after)
   saved_state.run_rules(before, after, edit tx)
   tx.broken_rule is none
-}
-
-fn add_team(edit state: State, team: Str, founder: Str) {
-  state.teams.insert(team, Private(team, Team { name: "A team", maker: founder }))
-  state.seats.insert((team, founder), Seat {})
 }
 
 test "a row belongs to the team in its key" {
@@ -65,10 +60,6 @@ test "nobody leaves a team to deleted accounts" {
   expect (tx.broken_rule is none) == (other_exists or not leaver_exists)
 }
 
-fn new_account(edit tx: Tx, name: Str) -> Text {
-  members.add_account(edit tx, name, members.no_password(), database).id
-}
-
 test "teams and their members are limited" {
   extra = each(0, 1)
   expect is_allowed("ann", state => for i in 1..100 + extra { add_team(edit state, "{i}", "ann") })
@@ -106,11 +97,6 @@ test "teams from older data count as made by nobody" {
     == (count == 99)
 }
 
-fn new_job(team: Str, length: Size = 2) -> Private<Job> {
-  submitted = List.filled(length, 7)
-  Private(team, job_at(step_of(submitted, 0), submitted))
-}
-
 test "only its team submits or deletes a job" {
   expect is_allowed("ann", state => state.jobs.put(("red", "new"), new_job("red")))
   expect is_allowed("ann", state => state.jobs.remove(("red", "job")))
@@ -118,17 +104,6 @@ test "only its team submits or deletes a job" {
     expect not is_allowed(outsider, state => state.jobs.put(("red", "new"), new_job("red")))
     expect not is_allowed(outsider, state => state.jobs.remove(("red", "job")))
   }
-}
-
-// The search for a vector with equal neighbors, after that many attempts or at its end.
-fn step_of(vector: List<Int>, attempts: Size, property: Property = :no_equal_neighbors) -> Search {
-  start = Search.start(property, vector) else panic("the test's vector fails")
-  if attempts == 0 { start } else { search.run_slice(start, attempts) }
-}
-
-fn job_at(step: Search, submitted: List<Int>) -> Job {
-  now = Moment.epoch()
-  Job { label: "", submitted, submitted_at: now, search: step, waiting_since: now }
 }
 
 test "a new job starts from the vector that was submitted" {
@@ -308,44 +283,4 @@ test "the count of items adds up, even from data that was saved without one" {
 
   expect not is_allowed_from(counted, "ann", state => state.jobs.remove(("red", "job")))
   expect not is_allowed_from(counted, "ann", state => state.item_count = none)
-}
-
-table Backlog | jobs: Size | length: Size {
-  empty       | 0          | 2
-  tiny        | 600        | 2
-  medium      | 200        | 1_000
-  longest     | 3          | 100_000
-}
-
-data TeamOfAnn { backlog: Backlog, has_bo: Bool }
-type TeamsOfAnn = List<TeamOfAnn> where it.size <= 3
-
-// A full server stops any change that needs more than a few MB.
-test "a deleted account's teams go in small changes, and those with another member stay" (
-  teams: TeamsOfAnn,
-) {
-  set_time_limit(5m)
-  var state = State {}, tx = saved_state.fake_tx("ann", Moment.epoch())
-  bo = new_account(edit tx, "bo")
-  for i, team in teams {
-    add_team(edit state, "{i}", "ann")
-    if team.has_bo { state.seats.insert(("{i}", bo), Seat {}) }
-    job = new_job("{i}", team.backlog.length)
-    for id in 0..team.backlog.jobs { state.jobs.insert(("{i}", "{id}"), job) }
-  }
-
-  loop {
-    before = copy state
-    if not state.remove_from_a_team(edit tx, "ann") { break }
-    saved_state.run_rules(before, state, edit tx)
-    expect tx.broken_rule is none
-    expect before.jobs.size() - state.jobs.size() <= 250
-    expect before.all_items() - state.all_items() <= 150_000
-  }
-
-  expect state.teams_of("ann").is_empty()
-  for i, team in teams {
-    expect state.teams.has("{i}") == team.has_bo
-    expect state.jobs.count_under("{i}") == if team.has_bo { team.backlog.jobs } else { 0 }
-  }
 }

@@ -5,6 +5,7 @@ import server/scenarios {
 }
 import ./catalog { Insertion, Property }
 import ./limits { Limits }
+import ./sample_rows { job_at }
 import ./samples { extreme_cases, sum_under, sum_under_100 }
 import ./scenes {
   case_json, create_team, limited_json, sign_up, submit_case, with_server, with_settings,
@@ -393,9 +394,8 @@ test "a slice is saved only over the step that it began from" {
   first = Search.start(sum_under_100, long_sum) else panic("the vector fails")
   (short, long) = (search.advance(first, 1), search.advance(first, 9))
   (some(saved), some(stale)) = (short, long) else panic("the search isn't done")
-  now = Moment.epoch()
-  job = Job { label: "", submitted: long_sum, submitted_at: now, search: first, waiting_since: now }
-  var state = State {}, tx = saved_state.fake_tx("", now + 1s)
+  job = job_at(first, long_sum)
+  var state = State {}, tx = saved_state.fake_tx("", job.waiting_since + 1s)
   state.jobs.insert(("red", "job"), Private("red", job))
 
   for progress in [saved, stale] {
