@@ -1,5 +1,7 @@
 // The stored data, and the rules that it follows. Rows are kept in memory, and each change is
 // synced to a log on disk before its response is sent.
+part state/job_rules, state/team_rules, proofs/valid_states
+
 import settings
 import server/api_keys
 import server/members { Member, Members }
@@ -8,10 +10,6 @@ import server/saved_state { Tx }
 import server/store
 import ./room { Load, SharedLimit }
 import ./search { Search }
-
-const max_teams_made = 100
-const max_teams_joined = 100
-const max_members_per_team = 1_000
 
 pub type Name = Text where not it.is_blank() and it.size <= 200, "must be 1 to 200 bytes of text"
 
@@ -90,12 +88,6 @@ pub fn State.teams_of(self, member: Str) -> List<Text> {
   @seats.all_with_key(it => it.member, member).keys().map(((team, _)) => copy team)
 }
 
-// How many teams they're in that they didn't make.
-fn State.count_joined(self, member: Str) -> Int {
-  made = @teams.all_with_key(it => it.maker, member).keys()
-  @teams_of(member).count(team => not made.has(team))
-}
-
 // A deleted account keeps its seats until a background task gets to them, and is left out here.
 pub fn State.members_of(self, team: Str, accounts: Members) -> List<Member> {
   claim result.size <= @seats.count_under(team)
@@ -167,7 +159,7 @@ pub State is saved_state.Stored {
   // with a message are quotas, which a request may run into.
   fn rules(before: State, after: State, edit tx: Tx) {
     // A new table won't compile until it's listed here.
-    State { teams, seats, jobs, item_count, remembered: _ } = after
+    State { teams, seats: _, jobs, item_count: _, remembered: _ } = after
 
     // A row's owner decides who can read it.
     true_owners = teams.all_changes(before.teams, (id, _, row) => (row?.owner else id) == id)
@@ -175,146 +167,26 @@ pub State is saved_state.Stored {
     kept_true_owners = tx.keeps_rule("a row belongs to the team in its key", true_owners)
     proved require kept_true_owners
 
-    by_members = seats.all_changes(before.seats, ((team, member), _, _) => {
-      before.is_member(team, tx.user_id) or (member == tx.user_id and not before.teams.has(team))
-    })
+    guard_makers(before, after, edit tx)
+    guard_members(before, after, edit tx)
+    guard_keys(before, after, edit tx)
 
-    kept_by_members = tx.keeps_rule("only a team's members change who is in it", by_members)
-    proved require kept_by_members
-
-    has_members = teams.all_changes(before.teams, (id, _, _) => after.has_seats_if_there(id))
-      and seats.all_changes(before.seats, ((team, _), _, _) => after.has_seats_if_there(team))
-    tx.guard_rule("a team has members for just as long as it exists", has_members)
-
-    not_abandoned = seats.all_changes(before.seats, ((team, member), _, seat) => {
-      has_left = seat is none and tx.members.get(member) is not none
-      not (has_left and teams.has(team) and after.members_of(team, tx.members).is_empty())
-    })
-
-    tx.guard_rule("nobody leaves a team to deleted accounts", not_abandoned)
-
-    revokes_keys = seats.all_changes(before.seats, ((team, member), _, seat) => {
-      seat is not none or api_keys.list(tx.members, :team(team)).all(key => {
-        teams.has(team) and (member == tx.user_id or key.creator != some(member))
-      })
-    })
-
-    tx.guard_rule(
-      "no key outlasts its team, or its maker's removal by another member",
-      revokes_keys,
-    )
-
-    by_team = jobs.all_changes(before.jobs, ((team, _), old_job, job) => {
-      (old_job is not none and job is not none)
-        or before.is_member(team, tx.user_id)
-        or is_by_key_of(team, tx)
-    })
-
-    kept_by_team = tx.keeps_rule("only its team submits or deletes a job", by_team)
-    proved require kept_by_team
-
-    starts_as_submitted = jobs.all_changes(before.jobs, ((team, _), old_job, job) => {
-      if old_job is not none { return true }
-      added = job?.read(private_rows.read_as(team)) else return true
-      added.search.is_start_of(added.submitted)
-    })
-
-    kept_start =
-      tx.keeps_rule("a new job starts from the vector that was submitted", starts_as_submitted)
-    proved require kept_start
-
-    goes_forward = jobs.all_changes(before.jobs, ((team, _), old_job, job) => {
-      reader = private_rows.read_as(team)
-      match (old_job?.read(reader), job?.read(reader)) {
-        (some(earlier), some(later)) => later.follows(earlier)
-        else => true
-      }
-    })
-
-    kept_forward =
-      tx.keeps_rule("a job only goes forward, on the case that was submitted", goes_forward)
-    proved require kept_forward
-
-    labels_and_times_stay = jobs.all_changes(before.jobs, ((team, _), old_job, job) => {
-      reader = private_rows.read_as(team)
-      earlier = old_job?.read(reader) else return true
-      later = job?.read(reader) else return true
-      later.label == earlier.label and later.submitted_at == earlier.submitted_at
-    })
-
-    kept_labels_and_times =
-      tx.keeps_rule("a job's label and submission time never change", labels_and_times_stay)
-    proved require kept_labels_and_times
-
-    has_team = jobs.all_changes(before.jobs, ((team, _), _, job) => job is none or teams.has(team))
-      and teams.all_changes(before.teams, (id, _, _) => teams.has(id) or jobs.count_under(id) == 0)
-    tx.guard_rule("a job doesn't outlive its team", has_team)
-
-    tx.guard_rule(
-      "a team's jobs are limited",
-      jobs.all_changes(before.jobs, ((team, _), old_job, _) => {
-        old_job is not none or after.load_of(team).is_within(room.quota)
-      }),
-      message: "A team can keep 10,000 jobs, with 10,000,000 items in all. Delete some.",
-    )
-
-    added_items = jobs.total_change(before.jobs, stored => {
-      stored.read(private_rows.read_as(stored.owner))?.submitted.size else 0
-    })
-
-    tx.guard_rule("the count of items adds up", match item_count {
-      some(count) => added_items == count - before.all_items()
-      none => before.item_count is none
-    })
-
-    leaves_room = jobs.all_changes(before.jobs, ((team, _), old_job, _) => {
-      old_job is not none or not after.lacks_room_for(team)
-    })
-
-    kept_room =
-      tx.keeps_rule("a team passes its allowance only within the shared limit", leaves_room)
-    proved require kept_room
-
-    drops_none = jobs.all_changes(before.jobs, (_, old_job, _) => old_job is not none)
-      or jobs.all_changes(before.jobs, (_, _, job) => job is not none)
-    kept_all = tx.keeps_rule("no job is dropped to make room for another", drops_none)
-    proved require kept_all
-
-    true_makers = teams.all_changes(before.teams, (id, old_team, team) => {
-      reader = private_rows.read_as(id)
-      later = team?.read(reader) else return true
-      earlier = old_team?.read(reader) else return later.maker == some(tx.user_id)
-      later.maker == earlier.maker
-    })
-
-    kept_makers = tx.keeps_rule("a team always names the account that made it", true_makers)
-    proved require kept_makers
-
-    tx.guard_rule(
-      "the teams that an account has made are limited",
-      teams.count_by(it => it.maker, tx.user_id) <= max_teams_made,
-      message: "You can have made 100 teams that still exist, even if you've left them.",
-    )
-
-    tx.guard_rule(
-      "a team's members and a member's teams are limited",
-      seats.all_changes(before.seats, ((team, member), _, seat) => {
-        seat is none
-          or (seats.count_under(team) <= max_members_per_team
-            and after.count_joined(member) <= max_teams_joined)
-      }),
-      message: "A team can have 1,000 members, and a member can be in 100 teams that they didn't make.",
-    )
+    guard_job_ownership(before, after, edit tx)
+    guard_job_progress(before, after, edit tx)
+    guard_room(before, after, edit tx)
 
     if not tx.skips_proof {
-      // Testing this would mean running each slice again, so it's only proved.
-      proved require if before.has_jobs_on_their_runs() { after.has_jobs_on_their_runs() }
-
-      // These two rules rest on rows that the change didn't touch.
+      // Some rules rest on this, which is about rows that the change didn't touch.
       proved require if before.has_no_orphans() { after.has_no_orphans() }
-      proved require if before.has_no_orphans() { has_members and has_team }
     }
   }
+}
+
+// Looks inside one of a team's rows, for a rule. Returns none if there's no row.
+fn opened<T>(row: Private<T>?, team: Str) -> read T? {
+  from row
+
+  row?.read(private_rows.read_as(team))
 }
 
 pub fn is_by_key_of(team: Str, tx: Tx) -> Bool { ci_key_in_use(team, tx) is not none }
@@ -324,38 +196,7 @@ pub fn ci_key_in_use(team: Str, tx: Tx) -> api_keys.Key? {
   api_keys.list(tx.members, :team(team)).first_where(key => tx.user_id == "key:{key.id}")
 }
 
-fn Job.follows(self, earlier: Job) -> Bool {
-  @submitted == earlier.submitted and @search.could_follow(earlier.search)
-}
-
-fn State.has_seats_if_there(self, team: Str) -> Bool {
-  @teams.has(team) == (@seats.count_under(team) > 0)
-}
-
 // A team's job, for claims to read.
 pub spec fn State.job(self, team: Str, id: Str) -> Job? {
   (try @jobs.row((team, id))).read(private_rows.read_as(team))
-}
-
-// Whether every saved step is one that the uninterrupted run from its job's case goes through.
-spec fn State.has_jobs_on_their_runs(self) -> Bool {
-  every key: (Text, Text) {
-    if @jobs.row(key) is some(stored) { is_on_its_run(stored) }
-  }
-}
-
-spec fn is_on_its_run(stored: Private<Job>) -> Bool {
-  stored.read(private_rows.read_as(stored.owner)) is some(job)
-    and job.search.comes_from(job.submitted)
-}
-
-// Whether every seat and every job belongs to a team that exists.
-spec fn State.has_no_orphans(self) -> Bool {
-  every key: (Text, Text) {
-    if @seats.row(key) is not none or @jobs.row(key) is not none { @teams.row(key.0) is not none }
-  }
-}
-
-pub proof fn new_store_is_valid() {
-  claim State {}.has_jobs_on_their_runs() and State {}.has_no_orphans()
 }

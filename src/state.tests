@@ -1,5 +1,6 @@
-// These tests break each rule in `State.rules` on purpose. The routes never do, so nothing else
-// would notice if a rule were weakened or removed.
+// These tests break the rules in `State.rules` on purpose. The routes never do, so nothing else
+// would notice if a rule were weakened or removed. They leave out the rule on keys, since only a
+// request can make a key. ci_keys.tests shows that the routes revoke the keys that it's about.
 import ./limits { Limits }
 import ./sample_rows { add_team, job_at, new_account, new_job, step_of }
 import ./samples { sum_under }
@@ -60,10 +61,14 @@ test "nobody leaves a team to deleted accounts" {
   expect (tx.broken_rule is none) == (other_exists or not leaver_exists)
 }
 
-test "teams and their members are limited" {
+test "the teams that an account has made are limited" {
   extra = each(0, 1)
   expect is_allowed("ann", state => for i in 1..100 + extra { add_team(edit state, "{i}", "ann") })
     == (extra == 0)
+}
+
+test "a team's members are limited" {
+  extra = each(0, 1)
   expect is_allowed(
     "ann",
     state => for i in 1..1_000 + extra { state.seats.put(("red", "{i}"), Seat {}) },
@@ -79,7 +84,7 @@ test "a team always names the account that made it" {
   }) == (maker == some("ann"))
 }
 
-test "teams from older data count as made by nobody" {
+test "a member's teams are limited, and those from older data count as made by nobody" {
   count = each(99, 100)
   var older = State {}
   add_team(edit older, "blue", "bo")
