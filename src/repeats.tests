@@ -210,6 +210,18 @@ test "a repeat gets exactly its first reply, even once its job is done and delet
   })
 }
 
+test "a bad or reused idempotency-key is refused before a case that doesn't fail" {
+  with_server(() => {
+    ann = sign_up("ann")
+    team = create_team(ann, "Red")
+    passing = case_json(:no_equal_neighbors, [1, 2])
+    expect once(ann, "k").post("{team}/jobs", passing).text_at("error") == "does_not_fail"
+    expect submit_once(ann, team, "k") == 201
+    expect once(ann, "k").post("{team}/jobs", passing).text_at("error") == "key_reused"
+    expect once(ann, " ").post("{team}/jobs", passing).text_at("error") == "odd_key"
+  })
+}
+
 test "the same idempotency-key from another of the team's keys is a new write" {
   with_server(() => {
     ann = sign_up("ann")

@@ -42,12 +42,12 @@ fn Case.refusal(self) -> error.Error {
 data Receipt is Json { id: Text, submitted_at: Moment }
 
 fn submit(caller: SignedIn<Text>, request: Request, team: Str, case: Case) -> Response {
-  checked = case.if_failing()  // Other writers needn't wait for this.
-  if checked is not none { workers.wait_for_memory(case.vector.size) }
+  // This comes before the change, so that other writers needn't wait for it.
+  failing = case.if_failing() else return refuse(caller, request, team, case)
+  workers.wait_for_memory(case.vector.size)
   may_use_reserve = room.may_use_reserve()
   saved = repeats.write(request, caller, (state, tx) => {
     access.permit_member_or_key(state, tx, caller, team)
-    failing = checked else fail case.refusal()
     job = failing.as_job(tx.now)
     prove job.search.comes_from(job.submitted)
     id = tx.new_id()
@@ -59,8 +59,16 @@ fn submit(caller: SignedIn<Text>, request: Request, team: Str, case: Case) -> Re
 
   workers.note_job(team)
   repeats.created_from(saved, (receipt: Receipt) => {
-    failing = checked else panic("only a failing case is saved")
     view(receipt.id, failing.as_job(receipt.submitted_at))
+  })
+}
+
+// This saves nothing. It's a write all the same, so that a bad or reused idempotency-key and an
+// outsider are refused first, as they are for any other case.
+fn refuse(caller: SignedIn<Text>, request: Request, team: Str, case: Case) -> Response {
+  repeats.write(request, caller, (state, tx) => {
+    access.permit_member_or_key(state, tx, caller, team)
+    fail case.refusal()
   })
 }
 

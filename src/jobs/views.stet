@@ -21,29 +21,28 @@ data JobView {
 JobView is Json { writes_null = true }
 
 fn view(id: Str, job: Job) -> JobView {
-  // A vector that may still shrink is never given as the result.
+  // It shows the job's own case.
+  claim result.label == job.label and result.submitted_at == job.submitted_at
+  claim result.property == job.search.property and result.limits == job.search.limits
+
+  // It has a result just when the search is done, so a vector that may still shrink is never given.
+  claim (result.status is :done) == job.search.is_done()
+  claim (result.status is :done) == (result.result is not none)
+
+  // The result is the saved step's vector. Without an outline, the step's own type says that it
+  // fails, so that holds even of a job that an older build saved.
   claim if result.result is some(vector) {
     job.search.is_done()
       and vector == job.search.smallest_so_far(job.submitted)
       and if job.search.outline is none { catalog.breaks(vector, result.property) }
   }
 
-  claim result.label == job.label and result.submitted_at == job.submitted_at
-  claim result.property == job.search.property and result.limits == job.search.limits
-  claim (result.status is :done) == (result.result is not none)
-  claim (result.status is :done) == job.search.is_done()
-
-  // State.rules proves that every saved job comes from the vector that was submitted.
-  claim if job.search.comes_from(job.submitted)
-      and result.result is some(vector)
-      and Search.start(result.property, job.submitted, result.limits) returns some(start)
-      and run_to_end(start) returns whole {
-    vector == whole.smallest_so_far(job.submitted)
-      and result.positions == whole.positions(job.submitted)
-      and result.steps == whole.steps
-      and result.attempts == whole.attempts
+  claim if result.positions is some(positions) {
+    result.result is some(vector) and is_picked(vector, job.submitted, positions)
   }
 
+  // The rest are about a job that comes from the vector that was submitted. State.rules proves that
+  // of every job since an empty store, but not of older ones. This one covers outlines too.
   claim if job.search.comes_from(job.submitted) and result.result is some(vector) {
     catalog.breaks(vector, result.property)
       and if result.limits is some(limits) { keeps(vector, limits) }
@@ -54,8 +53,15 @@ fn view(id: Str, job: Job) -> JobView {
       == (result.status is :done and result.limits?.only_submitted == true)
   }
 
-  claim if result.positions is some(positions) {
-    result.result is some(vector) and is_picked(vector, job.submitted, positions)
+  // It ends exactly as the uninterrupted run does.
+  claim if job.search.comes_from(job.submitted)
+      and result.result is some(vector)
+      and Search.start(result.property, job.submitted, result.limits) returns some(start)
+      and run_to_end(start) returns whole {
+    vector == whole.smallest_so_far(job.submitted)
+      and result.positions == whole.positions(job.submitted)
+      and result.steps == whole.steps
+      and result.attempts == whole.attempts
   }
 
   search = job.search
