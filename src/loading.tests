@@ -9,7 +9,7 @@ import ./limits { Limits }
 import ./sample_rows { job_at }
 import ./samples { extreme_cases }
 import ./search { Search }
-import ./state { Job }
+import ./state { Job, Vector }
 
 with Fs, Disk, FileInfo, FileControl = FakeDisk.new(), Env = FakeEnv {}
 
@@ -59,4 +59,6 @@ test "every step of each property's extreme cases loads as it was saved" {
 }
 
 // These have any move, numbers and counts that the type allows.
-test "any step loads as it was saved" (step: Search) { expect_loaded_as_saved([step], step.vector) }
+test "any step loads as it was saved" (step: Search, submitted: Vector) {
+  expect_loaded_as_saved([step], submitted)
+}

@@ -4,7 +4,7 @@
 //
 // A Search holds all that decides what happens next, and nothing here uses a clock or a random
 // number. That's what lets a saved one go on exactly as it would have.
-part proofs/ending, proofs/limited, proofs/resuming, proofs/saving, proofs/smallest
+part proofs/ending, proofs/limited, proofs/resuming, proofs/saving, proofs/smallest, proofs/terms
 
 import server/store
 import ./catalog { Property, breaks }
@@ -17,11 +17,15 @@ import ./solver { is_result }
 pub type Search {
   pub readonly property: Property,
   pub readonly limits: Limits? = none,
-  pub readonly vector: List<Int>,  // the smallest failing vector so far, until there's an outline
-  pub readonly outline: Outline? = none,  // the result of a search with limits
+
+  // The smallest failing vector so far is in just one of these, so read it with `smallest_so_far`.
+  // The solver's result may be too long to keep, so it's an outline, and `vector` is then empty.
+  vector: List<Int>,
+  outline: Outline? = none,
+
   pub readonly attempts: Size = 0,  // how many moves have been tried
-  pub readonly steps: Size = 0,  // how many of those were kept
-  next_move: Move?,  // none once the search is done
+  pub readonly steps: Size = 0,     // how many of those were kept
+  next_move: Move?,                 // none once the search is done
   has_shrunk_in_round: Bool = false,
 }
   claim if @outline is none { breaks(@vector, @property) }
@@ -42,6 +46,8 @@ pub fn Search.start(property: Property, take vector: List<Int>, limits: Limits? 
 }
 
 pub fn Search.is_done(self) -> Bool { @next_move is none }
+
+pub fn Search.is_outlined(self) -> Bool { @outline is not none }
 
 // An outline only means something with the vector that the search started from.
 pub fn Search.smallest_so_far(self, submitted: [Int]) -> List<Int> {
@@ -90,7 +96,7 @@ fn Search.attempt(edit self) {
     @steps == old @steps + 1 and is_smaller(@smallest_so_far(old @vector), old @vector)
   }
 
-  claim if not has_limits(self) {
+  claim if not uses_solver(self) {
     @outline == old @outline
   } else if not old @is_done() {
     is_solved(self, old @vector)
@@ -134,7 +140,7 @@ pub fn run_to_end(start: Search) -> Search {
 
   var search = copy start
   while not search.is_done() {
-    invariant if has_limits(start) {
+    invariant if uses_solver(start) {
       search == start or search.is_done()
     } else {
       search.outline == start.outline
@@ -167,57 +173,6 @@ pub fn run_to_end(start: Search) -> Search {
 
 pub type SliceSize = Size where it >= 1
 
-spec fn has_limits(search: Search) -> Bool {
-  search.limits is some(limits) and limits.rules_out_any()
-}
-
-// Whether this has the result that its limits call for, when it started from `submitted`.
-spec fn is_solved(search: Search, submitted: List<Int>) -> Bool {
-  search.limits is some(limits)
-    and search.outline is some(outline)
-    and submitted.size <= 1 << 48
-    and is_result(outline.vector(submitted), search.property, limits, submitted)
-    and outline.vector(submitted).size == outline.length
-    and (outline.items is :made_up(_)) == (limits.only_submitted != true)
-}
-
-// Whether this is a step of the uninterrupted run that starts from that vector.
-pub spec fn Search.comes_from(self, vector: List<Int>) -> Bool {
-  opaque
-
-  has_room(self) and any start: Search { start.is_start_of(vector) and leads_to(start, self) }
-}
-
-// Whether the uninterrupted run from `earlier` goes through `later`.
-spec fn leads_to(earlier: Search, later: Search) -> Bool {
-  later.attempts >= earlier.attempts
-    and step_after(earlier, later.attempts - earlier.attempts) == some(later)
-}
-
-// Where the uninterrupted run from `start` is after that many attempts, or none if it ends sooner.
-spec fn step_after(start: Search, attempts: Int) -> Search? {
-  if attempts <= 0 { return start }
-  last = try step_after(start, attempts - 1)
-  if last.is_done() { none } else { attempted(last) }
-}
-
-// `attempt`, in a form that claims can call. A rule on the store can only use code that's proved to
-// return, so this gives none where a count or a list would overflow.
-fn attempted(search: Search) -> Search? {
-  claim never panics
-  claim terminates
-
-  if not has_room(search) or search.attempts == 1 << 56 { return none }
-  var next = copy search
-  next.attempt()
-  next
-}
-
-// This is true of every step of a vector that fits in memory.
-fn has_room(search: Search) -> Bool {
-  search.steps <= search.attempts and search.vector.size < 1 << 48
-}
-
 // Makes up to `size` more attempts, and returns the step to save.
 pub fn run_slice(start: Search, size: SliceSize) -> Search {
   // Resuming from there ends exactly as going on without a pause would have.
@@ -226,7 +181,7 @@ pub fn run_slice(start: Search, size: SliceSize) -> Search {
   }
 
   // It stays on the uninterrupted run, and the rule on saved jobs accepts it.
-  claim if has_room(start) { has_room(result) and leads_to(start, result) }
+  claim if has_safe_counts(start) { has_safe_counts(result) and leads_to(start, result) }
   claim if not start.is_done() { result.could_follow(start) }
 
   // A slice does all the work that it's allowed, and no more.
@@ -238,10 +193,12 @@ pub fn run_slice(start: Search, size: SliceSize) -> Search {
     invariant search == run_to_end.given(start).after(made).search
     invariant search.attempts == start.attempts + made
     invariant search.property == start.property and search.limits == start.limits
-    invariant if not has_limits(start) { search.outline == start.outline }
-    invariant if made > 0 and has_limits(start) { search.is_done() }
+    invariant if not uses_solver(start) { search.outline == start.outline }
+    invariant if made > 0 and uses_solver(start) { search.is_done() }
     invariant if made > 0 { search.could_follow(start) } else { search == start }
-    invariant if has_room(start) { has_room(search) and step_after(start, made) == some(search) }
+    invariant if has_safe_counts(start) {
+      has_safe_counts(search) and step_after(start, made) == some(search)
+    }
 
     if search.is_done() { break }
     search.attempt()

@@ -142,16 +142,18 @@ test "a job only goes forward, on the case that was submitted" {
   expect not may_save(start, step_of([7, 7], 1, sum_under(1)))
 }
 
+fn vector_of(step: Search) -> List<Int> { step.smallest_so_far([7, 7]) }
+
 // The next three borrow steps from other vectors' searches, each of which is wrong in just one way.
 test "a saved vector changes only by a step, and then gets smaller" {
   start = step_of([7, 7], 0)
   (larger, as_large) = (step_of([9, 9, 9, 9], 3), step_of([-7, -7, 1, 2], 5))
-  expect larger.steps == 1 and larger.vector == [9, 9] and not may_save(start, larger)
-  expect as_large.steps == 1 and as_large.vector == [-7, -7] and not may_save(start, as_large)
+  expect larger.steps == 1 and vector_of(larger) == [9, 9] and not may_save(start, larger)
+  expect as_large.steps == 1 and vector_of(as_large) == [-7, -7] and not may_save(start, as_large)
 
   (smaller, unchanged) = (step_of([6, 6], 1), step_of([7, 7, 7, 7], 3))
   expect smaller.steps == 0 and not may_save(start, smaller)
-  expect unchanged.steps == 1 and unchanged.vector == [7, 7] and not may_save(start, unchanged)
+  expect unchanged.steps == 1 and vector_of(unchanged) == [7, 7] and not may_save(start, unchanged)
 }
 
 test "a saved job's steps don't go down, or up by more than its attempts" {
@@ -159,14 +161,14 @@ test "a saved job's steps don't go down, or up by more than its attempts" {
   expect one_step.steps == 1 and no_steps.steps == 0 and not may_save(one_step, no_steps)
 
   two_steps = step_of(List.filled(8, 6), 6)
-  expect two_steps.steps == 2 and two_steps.vector == [6, 6]
+  expect two_steps.steps == 2 and vector_of(two_steps) == [6, 6]
   expect may_save(step_of([7, 7], 4), two_steps) and not may_save(step_of([7, 7], 5), two_steps)
 }
 
 test "a finished job stays as it is" {
   (finished, later) = (step_of([7, 7], 1_000), step_of([0, 0, 1, 2], 1_000))
   expect finished.is_done() and later.attempts > finished.attempts
-  expect later.steps == finished.steps and later.vector == finished.vector
+  expect later.steps == finished.steps and vector_of(later) == vector_of(finished)
   expect not may_save(finished, later) and not may_save(finished, finished)
 }
 
@@ -203,7 +205,10 @@ test "a job's limits never change" {
 test "an outline is a step just when its vector is smaller" {
   limits = Limits { min_item: 7 }
   (unchanged, shrunk) = (limited_step([7, 7], limits, 1), limited_step([8, 8], limits, 1))
-  expect unchanged.outline == shrunk.outline and (unchanged.steps, shrunk.steps) == (0, 1)
+  expect unchanged.is_outlined()
+    and shrunk.is_outlined()
+    and vector_of(unchanged) == vector_of(shrunk)
+  expect (unchanged.steps, shrunk.steps) == (0, 1)
   expect may_save(limited_step([7, 7], limits, 0), unchanged)
   expect not may_save(limited_step([7, 7], limits, 0), shrunk)
   expect not may_save(limited_step([8, 8], limits, 0), unchanged)

@@ -125,7 +125,8 @@ test "between restarts, a job of each property shows only steps of its uninterru
     while not is_done(ann, job) {
       (attempts, steps, smallest) = shown_step(ann, job)
       step = if attempts == 0 { first } else { search.run_slice(first, attempts) }
-      expect (attempts, steps, smallest) == (step.attempts, step.steps, json.encode(step.vector))
+      expect (attempts, steps, smallest)
+        == (step.attempts, step.steps, json.encode(step.smallest_so_far(vector)))
       expect attempts >= last_seen
       last_seen = attempts
 

@@ -34,7 +34,7 @@ fn view(id: Str, job: Job) -> JobView {
   claim if result.result is some(vector) {
     job.search.is_done()
       and vector == job.search.smallest_so_far(job.submitted)
-      and if job.search.outline is none { catalog.breaks(vector, result.property) }
+      and if not job.search.is_outlined() { catalog.breaks(vector, result.property) }
   }
 
   claim if result.positions is some(positions) {

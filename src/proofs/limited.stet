@@ -42,7 +42,7 @@ pub proof fn nothing_shorter_fails(
 }
 
 spec fn is_true_to(search: Search, submitted: List<Int>) -> Bool {
-  if not has_limits(search) { return search.outline is none }
+  if not uses_solver(search) { return search.outline is none }
   if search.is_done() { is_solved(search, submitted) } else { search.vector == submitted }
 }
 

@@ -2,13 +2,13 @@
 part of search
 
 proof fn stays_on_its_run(vector: List<Int>, saved: Search, reached: Search) {
-  require if has_room(saved) { has_room(reached) and leads_to(saved, reached) }
+  require if has_safe_counts(saved) { has_safe_counts(reached) and leads_to(saved, reached) }
   claim if saved.comes_from(vector) { reached.comes_from(vector) }
 
   prove every start: Search {
-    if has_room(saved) and leads_to(start, saved) { leads_to(start, reached) }
+    if has_safe_counts(saved) and leads_to(start, saved) { leads_to(start, reached) }
   } by {
-    if has_room(saved) and leads_to(start, saved) {
+    if has_safe_counts(saved) and leads_to(start, saved) {
       steps_add_up(start, saved.attempts - start.attempts, saved, reached.attempts - saved.attempts)
     }
   }
@@ -58,8 +58,8 @@ proof fn keeps_case(start: Search, made: Int) {
 }
 
 proof fn steps_are_the_runs(start: Search, made: Int) {
-  require made >= 0 and run_to_end.given(start).reaches(made) and has_room(start)
-  claim has_room(run_to_end.given(start).after(made).search)
+  require made >= 0 and run_to_end.given(start).reaches(made) and has_safe_counts(start)
+  claim has_safe_counts(run_to_end.given(start).after(made).search)
   claim step_after(start, made) == some(run_to_end.given(start).after(made).search)
 
   if made > 0 { steps_are_the_runs(start, made - 1) }

@@ -19,7 +19,7 @@ pub proof fn nothing_smaller_fails(
 
   if Search.start(property, vector, limits) returns some(start) and run_to_end(start) returns end {
     run_is_true_to_its_case(start, run_to_end.given(start).passes())
-    if not has_limits(start) {
+    if not uses_solver(start) {
       stays_on_track(start, run_to_end.given(start).passes())
       prove is_smallest(end.vector, property)
     }
@@ -94,7 +94,7 @@ spec fn is_on_track(search: Search) -> Bool {
 }
 
 proof fn stays_on_track(start: Search, made: Int) {
-  require start.next_move == some(moves.first_move(start.vector.size)) and not has_limits(start)
+  require start.next_move == some(moves.first_move(start.vector.size)) and not uses_solver(start)
   require made >= 0 and run_to_end.given(start).reaches(made)
   claim run_to_end.given(start).after(made).search.limits == start.limits
   claim is_on_track(run_to_end.given(start).after(made).search)
