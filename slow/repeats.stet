@@ -2,12 +2,12 @@
 // to run it.
 import tasks
 import ../test/helpers {
-  Script, check_not_locked_out, labeled_case, longest, new_key, new_team, sevens, sign_up, start_in,
-  stop,
+  Script, Setup, check_not_locked_out, labeled_case, longest, new_key, new_team, sevens, sign_up,
+  start, stop,
 }
 
 fn check_flood(data: Setting, teams: Size, keys_each: Size, writes_each: Size, kept: Size) {
-  server = start_in(data)
+  server = start(Setup { data })
   (ann, bo) = (sign_up("ann"), sign_up("bo"))
   (script, case) = (new_team(bo), labeled_case("x".repeat(200)))
   var flooders = List<Script>()

@@ -1,13 +1,13 @@
 // Tries waits from many teams on the built server, with the same leeway as waits.stet.
 import tasks
-import ./helpers { check, log_in, new_team, sign_up, stop }
-import ./wait_helpers { max_lateness, result_of, slow_job, start_slow, wait_for }
+import ./helpers { Setup, check, log_in, new_team, sign_up, start, stop }
+import ./wait_helpers { max_lateness, result_of, slow_job, wait_for }
 
 // Each team sends eight waits, which together are more than there's room for.
-fn check_many_teams(data: Setting, memory: Setting, count: Size, seconds: Int) {
+fn check_many_teams(setup: Setup, count: Size, seconds: Int) {
   require count > 0
 
-  server = start_slow(data, memory)
+  server = start(Setup { ..setup, is_slow: true })
   bo = new_team(sign_up("bo"))
   finished = result_of(bo, slow_job(bo, ahead: 0)).id
   founders = List.filled_by(count.ceil_div(100), i => sign_up("founder-{i}"))
@@ -31,7 +31,7 @@ fn check_many_teams(data: Setting, memory: Setting, count: Size, seconds: Int) {
 }
 
 fn main() {
-  check_many_teams("200-teams", "512M", count: 200, seconds: 20)
-  check_many_teams("250-teams", "512M", count: 250, seconds: 6)
-  check_many_teams("100-teams", "256M", count: 100, seconds: 6)
+  check_many_teams(Setup { data: "200-teams" }, count: 200, seconds: 20)
+  check_many_teams(Setup { data: "250-teams" }, count: 250, seconds: 6)
+  check_many_teams(Setup { data: "100-teams", memory: "256M" }, count: 100, seconds: 6)
 }

@@ -2,7 +2,7 @@
 import tasks
 import web
 import ./helpers {
-  Script, check, deletes, longest, neighbors_case, new_team, sevens, sign_up, start_in, stop,
+  Script, Setup, check, deletes, longest, neighbors_case, new_team, sevens, sign_up, start, stop,
 }
 
 // Teams of four other accounts use their allowances, until there's no memory left.
@@ -23,7 +23,7 @@ fn is_turned_away(script: Script) -> Bool {
 
 // Ann has a team for each of `kept`, which gives the count and the length of its jobs.
 fn check_deletion(data: Setting, kept: [(Size, Size)]) {
-  var server = start_in(data)
+  var server = start(Setup { data })
   (ann, bo) = (sign_up("ann"), new_team(sign_up("bo")))
   scripts = kept.map(((count, length)) => {
     (script, case) = (new_team(ann), sevens(length))
@@ -37,7 +37,7 @@ fn check_deletion(data: Setting, kept: [(Size, Size)]) {
   check(scripts.all(is_turned_away), "a deleted account's keys stop working")
 
   stop(server)
-  server = start_in(data)
+  server = start(Setup { data })
   check(scripts.all(is_turned_away), "a restart doesn't bring them back")
   check(bo.answer_to(sevens(longest)) == "201", "its teams' room is free")
   stop(server)

@@ -23,8 +23,22 @@ data Refusal is Json { error: Text }
 
 pub const longest = 100_000
 
+// A slow server has one worker, which saves after each attempt, so work arrives much faster than
+// it's done. With no `memory`, its limit is the machine's.
+pub data Setup { data: Setting = "data", memory: Setting? = "512M", is_slow: Bool = false }
+
 // Starts the server, and waits until it says that it's ready.
-pub fn start(variables: List<exec.EnvVar> = []) -> exec.Child {
+pub fn start(setup: Setup) -> exec.Child {
+  var variables: List<exec.EnvVar> = [exec.EnvVar { name: "DATA", value: setup.data }]
+  if setup.memory is some(limit) {
+    variables.push(exec.EnvVar { name: "STET_MEMORY", value: limit })
+  }
+
+  if setup.is_slow {
+    variables.push(exec.EnvVar { name: "WORKERS", value: "1" })
+    variables.push(exec.EnvVar { name: "SLICE_ATTEMPTS", value: "1" })
+  }
+
   program = settings.program("PROGRAM") else panic("PROGRAM isn't set")
   options = exec.Start {
     output: :pipe,
@@ -36,13 +50,6 @@ pub fn start(variables: List<exec.EnvVar> = []) -> exec.Child {
   :started(server) = exec.start(program, options) else panic("the server didn't start")
   if Exec.stream(server, :output)?.next() is none { panic("the server didn't start") }
   server
-}
-
-pub fn start_in(data: Setting, memory: Setting = "512M") -> exec.Child {
-  start([
-    exec.EnvVar { name: "DATA", value: data },
-    exec.EnvVar { name: "STET_MEMORY", value: memory },
-  ])
 }
 
 pub fn stop(server: exec.Child) {
@@ -191,14 +198,14 @@ pub fn check_not_locked_out(member: web.Client, script: Script) {
 // Three teams reach the shared limit with cases of `flood_length` items, and 101 others then use
 // their allowances of items, in `cases_each` cases.
 pub fn check_room_for_101(
-  variables: List<exec.EnvVar>,
+  setup: Setup,
   flood_length: Size,
   cases_each: Size,
   case_of: fn(Size) -> Text,
 ) {
   require flood_length > 0 and cases_each > 0
 
-  server = start(variables + [exec.EnvVar { name: "STET_MEMORY", value: "512M" }])
+  server = start(setup)
   founders = [sign_up("ann"), sign_up("bo")]
   teams = List.filled_by(104, i => new_team(founders[i % 2]))
   flood = case_of(flood_length)

@@ -1,9 +1,8 @@
 // Tries the longest results on the built server, for the time and the memory that they take.
-import exec
 import tasks
 import ./helpers {
-  Job, Script, check, check_room_for_101, limited_json, longest, neighbors_case, new_team, sign_up,
-  start, stop, sum_under,
+  Job, Script, Setup, check, check_room_for_101, limited_json, longest, neighbors_case, new_team,
+  sign_up, start, stop, sum_under,
 }
 
 fn finished_in_time(script: Script, case: Str) -> Job {
@@ -14,7 +13,7 @@ fn finished_in_time(script: Script, case: Str) -> Job {
 }
 
 fn check_times() {
-  server = start([exec.EnvVar { name: "DATA", value: "long" }])
+  server = start(Setup { data: "long", memory: none })
   (ann, cy) = (new_team(sign_up("ann")), new_team(sign_up("cy")))
   (as_digits, only_submitted) = (`{"min_item":0,"max_item":9}`, `{"only_submitted":true}`)
 
@@ -68,11 +67,6 @@ fn main() {
   check_times()
 
   // Results aren't counted, so they mustn't take room.
-  check_room_for_101([exec.EnvVar { name: "DATA", value: "many-long" }], 400, 100, with_long_result)
-  check_room_for_101(
-    [exec.EnvVar { name: "DATA", value: "few-long" }],
-    longest,
-    1,
-    with_long_result,
-  )
+  check_room_for_101(Setup { data: "many-long" }, 400, 100, with_long_result)
+  check_room_for_101(Setup { data: "few-long" }, longest, 1, with_long_result)
 }

@@ -1,8 +1,8 @@
 // Has one account save all that it can in 512 MB.
 import tasks
 import ./helpers {
-  Script, check, check_not_locked_out, hand_over, labeled_case, new_team, sevens, sign_up, start_in,
-  stop,
+  Script, Setup, check, check_not_locked_out, hand_over, labeled_case, new_team, sevens, sign_up,
+  start, stop,
 }
 
 // Makes writes with an idempotency-key until each script is refused, and returns how many.
@@ -18,7 +18,7 @@ fn use_up_writes(scripts: [Script], prefix: Str) -> Int {
 }
 
 fn main() {
-  server = start_in("data")
+  server = start(Setup {})
   (ann, bo, cy) = (sign_up("ann"), sign_up("bo"), sign_up("cy"))
   (script, made) = (new_team(bo), List.filled_by(100, _ => new_team(ann)))
   check(use_up_writes(made, "own") == 25_600, "an account's writes are limited")

@@ -1,12 +1,12 @@
 // Tries writes with an idempotency-key on the built server, for the memory that they take.
 import tasks
 import ./helpers {
-  check, check_not_locked_out, labeled_case, neighbors_case, new_team, sign_up, start_in, stop,
+  Setup, check, check_not_locked_out, labeled_case, neighbors_case, new_team, sign_up, start, stop,
 }
 
 // Ann has a new team and key for each 900 writes. Together they're more than 64 MB can remember.
 fn check_flood() {
-  server = start_in("flood", "64M")
+  server = start(Setup { data: "flood", memory: "64M" })
   (ann, bo) = (sign_up("ann"), sign_up("bo"))
   (script, case) = (new_team(bo), labeled_case("x".repeat(200)))
   _ = tasks.map_index(100, max_tasks: 16, _ => {
@@ -21,7 +21,8 @@ fn check_flood() {
 }
 
 fn check_busy_day() {
-  var server = start_in("busy")
+  setup = Setup { data: "busy" }
+  var server = start(setup)
   (script, case) = (new_team(sign_up("bo")), neighbors_case([4, 9, 9]))
   first = script.submit_once(case, "first") else panic("the first write got 429")
   accepted = tasks.map_index(19_999, max_tasks: 16, i => script.submit_and_delete(case, "{i}"))
@@ -29,7 +30,7 @@ fn check_busy_day() {
   check(script.submit_once(case, "first") == some(first), "the first is still remembered")
 
   stop(server)
-  server = start_in("busy")
+  server = start(setup)
   check(script.submit_once(case, "first") == some(first), "it's remembered after a restart")
   check(script.newest_jobs().size == 1, "a repeat makes no job")
   stop(server)

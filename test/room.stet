@@ -1,19 +1,14 @@
 // Tries the shared limit on the built server, since a simulation has no memory limit.
-import exec
 import web
 import ./helpers {
-  Script, check, deletes, hand_over, id_of, longest, neighbors_case, new_team, sevens, sign_up,
-  start, start_in, status_of, stop,
+  Script, Setup, check, deletes, hand_over, id_of, longest, neighbors_case, new_team, sevens,
+  sign_up, start, status_of, stop,
 }
 
 // Ann's 100 teams take all the room that they can, and Bo's team then uses its allowance.
 fn check_allowance() {
-  variables: List<exec.EnvVar> = [
-    exec.EnvVar { name: "DATA", value: "allowance" },
-    exec.EnvVar { name: "STET_MEMORY", value: "512M" },
-  ]
-
-  var server = start(variables)
+  setup = Setup { data: "allowance" }
+  var server = start(setup)
   (large, pair, full) = (sevens(longest), neighbors_case([1, 1]), "507 service_full")
   ann = sign_up("ann")
   teams = List.filled_by(100, _ => new_team(ann))
@@ -39,7 +34,7 @@ fn check_allowance() {
   check(bo.fill(pair) == (99, full), "the allowance has 100 jobs")
 
   stop(server)
-  server = start(variables)
+  server = start(setup)
   check(bo.answer_to(pair) == full, "a restart makes no room")
   check(deletes(bo.api, "/teams/{bo.team}/jobs/{small}"), "a job can be deleted after a restart")
   check(bo.answer_to(pair) == "201", "deleting a job frees its room")
@@ -60,7 +55,8 @@ fn try_to_make_team(founder: web.Client) -> Int {
 
 // Ann fills 100 teams, and hands each to Cy.
 fn check_handing_over() {
-  var server = start_in("handed-over")
+  setup = Setup { data: "handed-over" }
+  var server = start(setup)
   (ann, bo, cy) = (sign_up("ann"), sign_up("bo"), sign_up("cy"))
   (script, large) = (new_team(bo), sevens(longest))
   teams = List.filled_by(100, _ => {
@@ -72,7 +68,7 @@ fn check_handing_over() {
 
   check(try_to_make_team(ann) == 409, "a team counts against its maker after they've left")
   stop(server)
-  server = start_in("handed-over")
+  server = start(setup)
   check(try_to_make_team(ann) == 409, "it still does after a restart")
   check(script.answer_to(large) == "201", "another team can use its allowance")
   check(try_to_make_team(cy) == 201, "someone who was put in 100 teams can make one")
@@ -90,11 +86,7 @@ fn check_handing_over() {
 
 // Enough accounts fill the memory, as one could before there was a shared limit.
 fn check_full_memory() {
-  server = start([
-    exec.EnvVar { name: "DATA", value: "full" },
-    exec.EnvVar { name: "STET_MEMORY", value: "256M" },
-  ])
-
+  server = start(Setup { data: "full", memory: "256M" })
   bo = new_team(sign_up("bo"))
   founders = List.filled_by(3, i => sign_up("founder-{i}"))
   teams = List.filled_by(300, i => new_team(founders[i / 100]))

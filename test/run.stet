@@ -4,11 +4,13 @@ import exec
 import json { Json }
 import tasks
 import ./helpers {
-  Job, Script, case_json, check, deletes, longest, neighbors_case, new_team, sign_up, start, stop,
+  Job, Script, Setup, case_json, check, deletes, longest, neighbors_case, new_team, sign_up, start,
+  stop,
 }
 
 data Vectors is Json { submitted: List<Int> }
 
+const plain = Setup { memory: none }
 const flood_size = 97  // With the three largest cases, this fills a team's quota of items.
 const backlog_size = 1_000
 const crowd_size = 600
@@ -17,12 +19,7 @@ const crowd_size = 600
 // teams, Cy's jobs would be as far along as hers when it's done. With them, they've hardly begun.
 // That compares work and not time, so it holds on a machine of any speed.
 fn check_turns(ann: Script) {
-  // With one worker and a save after each attempt, work arrives much faster than it's done.
-  var server = start([
-    exec.EnvVar { name: "WORKERS", value: "1" },
-    exec.EnvVar { name: "SLICE_ATTEMPTS", value: "1" },
-  ])
-
+  var server = start(Setup { ..plain, is_slow: true })
   cy = new_team(sign_up("cy"))
   case = neighbors_case([3, 8, 8])
   flood = tasks.map_index(backlog_size, max_tasks: 8, _ => cy.submit(case))
@@ -36,7 +33,7 @@ fn check_turns(ann: Script) {
 
   // So this kill is sure to come while jobs are under way.
   _ = exec.stop(server, :kill, 0s)
-  server = start()
+  server = start(plain)
   for id in flood {
     check(cy.finished(id) == Job { ..whole, id }, "a backlog outlasts a kill")
   }
@@ -47,13 +44,7 @@ fn check_turns(ann: Script) {
 // More teams have a job than can have a feeder at once, and Ann then submits one. She has to get
 // turns long before any of theirs is done.
 fn check_crowd() {
-  var server = start([
-    exec.EnvVar { name: "DATA", value: "crowd" },
-    exec.EnvVar { name: "STET_MEMORY", value: "64M" },  // room for 512 feeders
-    exec.EnvVar { name: "WORKERS", value: "1" },
-    exec.EnvVar { name: "SLICE_ATTEMPTS", value: "1" },
-  ])
-
+  server = start(Setup { data: "crowd", memory: "64M", is_slow: true })  // room for 512 feeders
   founders = List.filled_by(crowd_size / 100, i => sign_up("founder-{i}"))
   crowd = tasks.map_index(crowd_size, max_tasks: 8, i => new_team(founders[i / 100]))
   ann = new_team(sign_up("ann"))
@@ -71,7 +62,7 @@ fn check_crowd() {
 }
 
 fn main() {
-  var server = start()
+  var server = start(plain)
   bo_in_person = sign_up("bo")
   (ann, bo) = (new_team(sign_up("ann")), new_team(bo_in_person))
 
@@ -105,7 +96,7 @@ fn main() {
   )
 
   _ = exec.stop(server, :kill, 0s)
-  server = start()
+  server = start(plain)
   for id in flood {
     check(bo.finished(id) == Job { ..whole, id }, "a resumed job ends as an uninterrupted one does")
   }

@@ -1,20 +1,10 @@
 // Helpers for the scripts that wait for jobs.
-import exec
 import json
 import tasks
 import web
-import ./helpers { Job, Script, case_json, check, start, sum_under }
+import ./helpers { Job, Script, case_json, check, sum_under }
 
 pub const max_lateness = 1s
-
-pub fn start_slow(data: Setting, memory: Setting = "512M") -> exec.Child {
-  start([
-    exec.EnvVar { name: "DATA", value: data },
-    exec.EnvVar { name: "STET_MEMORY", value: memory },
-    exec.EnvVar { name: "WORKERS", value: "1" },
-    exec.EnvVar { name: "SLICE_ATTEMPTS", value: "1" },
-  ])
-}
 
 // Submits `ahead` cases and then one more, whose id it returns.
 pub fn slow_job(script: Script, ahead: Size = 199) -> Text {

@@ -1,16 +1,15 @@
 // Tries waits on the built server, for what a simulation can't show: real time, more waits than
 // there's room for, and the longest result. The scripts run side by side, so src/waiting.tests has
 // the quarter of a second, and these allow a whole one.
-import exec
 import tasks
-import ./helpers { check, limited_json, longest, new_team, sign_up, start, stop, sum_under }
-import ./wait_helpers { max_lateness, result_of, slow_job, start_slow, wait_for }
+import ./helpers { Setup, check, limited_json, longest, new_team, sign_up, start, stop, sum_under }
+import ./wait_helpers { max_lateness, result_of, slow_job, wait_for }
 
 const crowd_teams = 30
 const waits_each = 128  // Together they're more than the 1,536 long requests that 512 MB allows.
 
 fn check_slow_job() {
-  server = start_slow("slow")
+  server = start(Setup { data: "slow", is_slow: true })
   ann = new_team(sign_up("ann"))
   id = slow_job(ann)
   (short, long, done_at) = tasks.all(
@@ -32,7 +31,7 @@ fn check_slow_job() {
 }
 
 fn check_crowd() {
-  server = start_slow("crowd")
+  server = start(Setup { data: "crowd", is_slow: true })
   cy = sign_up("cy")
   crowd = List.filled_by(crowd_teams, _ => new_team(cy))
   ann = new_team(sign_up("ann"))
@@ -59,7 +58,7 @@ fn check_crowd() {
 }
 
 fn check_longest_result() {
-  server = start([exec.EnvVar { name: "STET_MEMORY", value: "512M" }])
+  server = start(Setup {})
   ann = new_team(sign_up("ann"))
   vector = List.filled_by(longest, i => Int.max_value() - i)
   id = ann.submit(limited_json(sum_under(0), vector, `{"min_length":99999,"only_submitted":true}`))
