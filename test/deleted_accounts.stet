@@ -1,8 +1,8 @@
 // Deletes accounts from a built server whose memory is full.
 import tasks
-import web
 import ./helpers {
-  Script, Setup, check, deletes, longest, neighbors_case, new_team, sevens, sign_up, start, stop,
+  Script, Setup, check, deletes, longest, neighbors_case, new_team, sevens, sign_up, start,
+  status_of, stop,
 }
 
 // Teams of four other accounts use their allowances, until there's no memory left.
@@ -17,7 +17,7 @@ fn fill_memory() {
 }
 
 fn is_turned_away(script: Script) -> Bool {
-  script.api.send("/teams/{script.team}/jobs", web.Request {}).status() == some(401)
+  status_of(script.api, "GET", "/teams/{script.team}/jobs") == 401
     and script.answer_to(neighbors_case([4, 9, 9])).starts_with("401 ")
 }
 

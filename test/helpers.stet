@@ -82,10 +82,19 @@ pub fn new_key(member: web.Client, team: Str) -> Script {
   Script { api: web.Client { site: web.site(url), auth: web.bearer_from_secret(key, url) }, team }
 }
 
-// Returns the status with which a write was answered.
-pub fn status_of(api: web.Client, method: Str, path: Url, body: web.Body = :empty) -> Int {
-  api.send(path, web.Request { method, body }).status() else panic("there was no reply")
+// For a request that may be refused. Any status will do, but there has to be a reply.
+fn reply_to(api: web.Client, path: Url, request: web.Request) -> web.Response {
+  match api.send(path, request) {
+    :response(reply) => reply
+    other => panic("there was no reply: {other}")
+  }
 }
+
+pub fn status_of(api: web.Client, method: Str, path: Url, body: web.Body = :empty) -> Int {
+  reply_to(api, path, web.Request { method, body }).status
+}
+
+pub fn deletes(api: web.Client, path: Url) -> Bool { status_of(api, "DELETE", path) == 204 }
 
 pub fn id_of(member: web.Client) -> Text { member.get_json<Made>("/me").id }
 
@@ -116,8 +125,7 @@ pub fn Script.submit(self, case: Str) -> Text {
 pub fn Script.answer_to(self, case: Str) -> Text {
   // A case may wait for 20 s if memory is short.
   request = web.Request { method: "POST", body: :json(case), timeout: 30s }
-  sent = @api.send("/teams/{@team}/jobs", request)
-  :response(reply) = sent else panic("there was no reply: {sent}")
+  reply = reply_to(@api, "/teams/{@team}/jobs", request)
   if reply.status == 201 {
     "201"
   } else {
@@ -128,8 +136,7 @@ pub fn Script.answer_to(self, case: Str) -> Text {
 // Submits the case with that idempotency-key. Returns the job's id, or none if it got 429.
 pub fn Script.submit_once(self, case: Str, key: Str) -> Text? {
   request = web.Request { method: "POST", headers: [("idempotency-key", key)], body: :json(case) }
-  sent = @api.send("/teams/{@team}/jobs", request)
-  :response(reply) = sent else panic("there was no reply: {sent}")
+  reply = reply_to(@api, "/teams/{@team}/jobs", request)
   if reply.status == 429 { return none }
   if reply.status != 201 { panic("a case with an idempotency-key got {reply.status}") }
   json.decode<Made>(reply.body).id
@@ -162,10 +169,6 @@ pub fn Script.finished(self, id: Str) -> Job {
   }
 
   panic("a job didn't finish")
-}
-
-pub fn deletes(api: web.Client, path: Url) -> Bool {
-  api.send(path, web.Request { method: "DELETE" }).status() == some(204)
 }
 
 pub fn check(holds: Bool, what: Literal) {
