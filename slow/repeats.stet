@@ -1,10 +1,10 @@
 // Floods a server that has 512 MB with half a million idempotency keys, twice. README.md says how
 // to run it.
 import tasks
-import ../test/helpers {
-  Script, Setup, check_not_locked_out, labeled_case, longest, new_key, new_team, sevens, sign_up,
-  start, stop,
-}
+import ../test/helpers/api { Script, new_key, new_team, sign_up }
+import ../test/helpers/cases { labeled_case, longest, sevens }
+import ../test/helpers/scenarios { check_not_locked_out }
+import ../test/helpers/server { Setup, start, stop }
 
 fn check_flood(data: Setting, teams: Size, keys_each: Size, writes_each: Size, kept: Size) {
   server = start(Setup { data })

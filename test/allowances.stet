@@ -1,5 +1,7 @@
 // Checks that 512 MB holds the shared limit and 101 teams' allowances together.
-import ./helpers { Setup, check_room_for_101, sevens }
+import ./helpers/cases { sevens }
+import ./helpers/scenarios { check_room_for_101 }
+import ./helpers/server { Setup }
 
 fn main() {
   // These reach the limits on jobs and on items together.

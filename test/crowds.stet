@@ -1,7 +1,9 @@
 // Tries waits from many teams on the built server, with the same leeway as waits.stet.
 import tasks
-import ./helpers { Setup, check, log_in, new_team, sign_up, start, stop }
-import ./wait_helpers { max_lateness, result_of, slow_job, wait_for }
+import ./helpers/api { log_in, new_team, sign_up }
+import ./helpers/checks { check }
+import ./helpers/server { Setup, start, stop }
+import ./helpers/waiting { max_lateness, result_of, slow_job, wait_for }
 
 // Each team sends eight waits, which together are more than there's room for.
 fn check_many_teams(setup: Setup, count: Size, seconds: Int) {

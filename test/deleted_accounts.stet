@@ -1,9 +1,9 @@
 // Deletes accounts from a built server whose memory is full.
 import tasks
-import ./helpers {
-  Script, Setup, check, deletes, longest, neighbors_case, new_team, sevens, sign_up, start,
-  status_of, stop,
-}
+import ./helpers/api { Script, deletes, new_team, sign_up, status_of }
+import ./helpers/cases { longest, neighbors_case, sevens }
+import ./helpers/checks { check }
+import ./helpers/server { Setup, start, stop }
 
 // Teams of four other accounts use their allowances, until there's no memory left.
 fn fill_memory() {

@@ -1,9 +1,10 @@
 // Tries the longest results on the built server, for the time and the memory that they take.
 import tasks
-import ./helpers {
-  Job, Script, Setup, check, check_room_for_101, limited_json, longest, neighbors_case, new_team,
-  sign_up, start, stop, sum_under,
-}
+import ./helpers/api { Job, Script, new_team, sign_up }
+import ./helpers/cases { limited_json, longest, neighbors_case, sum_under }
+import ./helpers/checks { check }
+import ./helpers/scenarios { check_room_for_101 }
+import ./helpers/server { Setup, start, stop }
 
 fn finished_in_time(script: Script, case: Str) -> Job {
   sent_at = Clock.monotonic()

@@ -1,9 +1,10 @@
 // Has one account save all that it can in 512 MB.
 import tasks
-import ./helpers {
-  Script, Setup, check, check_not_locked_out, hand_over, labeled_case, new_team, sevens, sign_up,
-  start, stop,
-}
+import ./helpers/api { Script, hand_over, new_team, sign_up }
+import ./helpers/cases { labeled_case, sevens }
+import ./helpers/checks { check }
+import ./helpers/scenarios { check_not_locked_out }
+import ./helpers/server { Setup, start, stop }
 
 // Makes writes with an idempotency-key until each script is refused, and returns how many.
 fn use_up_writes(scripts: [Script], prefix: Str) -> Int {

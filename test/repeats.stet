@@ -1,8 +1,10 @@
 // Tries writes with an idempotency-key on the built server, for the memory that they take.
 import tasks
-import ./helpers {
-  Setup, check, check_not_locked_out, labeled_case, neighbors_case, new_team, sign_up, start, stop,
-}
+import ./helpers/api { new_team, sign_up }
+import ./helpers/cases { labeled_case, neighbors_case }
+import ./helpers/checks { check }
+import ./helpers/scenarios { check_not_locked_out }
+import ./helpers/server { Setup, start, stop }
 
 // Ann has a new team and key for each 900 writes. Together they're more than 64 MB can remember.
 fn check_flood() {

@@ -1,9 +1,9 @@
 // Tries the shared limit on the built server, since a simulation has no memory limit.
 import web
-import ./helpers {
-  Script, Setup, check, deletes, hand_over, id_of, longest, neighbors_case, new_team, sevens,
-  sign_up, start, status_of, stop,
-}
+import ./helpers/api { Script, deletes, hand_over, id_of, new_team, sign_up, status_of }
+import ./helpers/cases { longest, neighbors_case, sevens }
+import ./helpers/checks { check }
+import ./helpers/server { Setup, start, stop }
 
 // Ann's 100 teams take all the room that they can, and Bo's team then uses its allowance.
 fn check_allowance() {

@@ -3,10 +3,10 @@
 import exec
 import json { Json }
 import tasks
-import ./helpers {
-  Job, Script, Setup, case_json, check, deletes, longest, neighbors_case, new_team, sign_up, start,
-  stop,
-}
+import ./helpers/api { Job, Script, deletes, new_team, sign_up }
+import ./helpers/cases { case_json, longest, neighbors_case }
+import ./helpers/checks { check }
+import ./helpers/server { Setup, start, stop }
 
 data Vectors is Json { submitted: List<Int> }
 
@@ -18,7 +18,7 @@ const crowd_size = 600
 // Cy floods the server with one case, and Ann then submits the same one. Without turns between
 // teams, Cy's jobs would be as far along as hers when it's done. With them, they've hardly begun.
 // That compares work and not time, so it holds on a machine of any speed.
-fn check_turns(ann: Script) {
+fn check_turns_in_a_flood(ann: Script) {
   var server = start(Setup { ..plain, is_slow: true })
   cy = new_team(sign_up("cy"))
   case = neighbors_case([3, 8, 8])
@@ -43,7 +43,7 @@ fn check_turns(ann: Script) {
 
 // More teams have a job than can have a feeder at once, and Ann then submits one. She has to get
 // turns long before any of theirs is done.
-fn check_crowd() {
+fn check_turns_in_a_crowd() {
   server = start(Setup { data: "crowd", memory: "64M", is_slow: true })  // room for 512 feeders
   founders = List.filled_by(crowd_size / 100, i => sign_up("founder-{i}"))
   crowd = tasks.map_index(crowd_size, max_tasks: 8, i => new_team(founders[i / 100]))
@@ -106,6 +106,6 @@ fn main() {
   check(deletes(bo_in_person, "/teams/{bo.team}"), "a team at its quota can be deleted")
   stop(server)
 
-  check_turns(ann)
-  check_crowd()
+  check_turns_in_a_flood(ann)
+  check_turns_in_a_crowd()
 }

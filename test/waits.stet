@@ -2,8 +2,11 @@
 // there's room for, and the longest result. The scripts run side by side, so src/waiting.tests has
 // the quarter of a second, and these allow a whole one.
 import tasks
-import ./helpers { Setup, check, limited_json, longest, new_team, sign_up, start, stop, sum_under }
-import ./wait_helpers { max_lateness, result_of, slow_job, wait_for }
+import ./helpers/api { new_team, sign_up }
+import ./helpers/cases { limited_json, longest, sum_under }
+import ./helpers/checks { check }
+import ./helpers/server { Setup, start, stop }
+import ./helpers/waiting { max_lateness, result_of, slow_job, wait_for }
 
 const crowd_teams = 30
 const waits_each = 128  // Together they're more than the 1,536 long requests that 512 MB allows.
@@ -30,7 +33,7 @@ fn check_slow_job() {
   stop(server)
 }
 
-fn check_crowd() {
+fn check_room_for_waits() {
   server = start(Setup { data: "crowd", is_slow: true })
   cy = sign_up("cy")
   crowd = List.filled_by(crowd_teams, _ => new_team(cy))
@@ -70,6 +73,6 @@ fn check_longest_result() {
 
 fn main() {
   check_slow_job()
-  check_crowd()
+  check_room_for_waits()
   check_longest_result()
 }

@@ -1,8 +1,10 @@
-// Helpers for the scripts that wait for jobs.
+// Makes slow jobs, and waits for them.
 import json
 import tasks
 import web
-import ./helpers { Job, Script, case_json, check, sum_under }
+import ./api { Job, Script }
+import ./cases { case_json, sum_under }
+import ./checks { check }
 
 pub const max_lateness = 1s
 

@@ -1,10 +1,9 @@
-// Helpers for the scripts, which start the built server and call it as its users would.
-import exec
+// Calls the server as its users would.
 import json { Json }
 import settings
 import tasks
-import unix
 import web
+import ./checks { check }
 
 data Joined is Json { token: Text }
 data Made is Json { id: Text }
@@ -20,43 +19,6 @@ pub data Job is Json {
 
 data Jobs is Json { jobs: List<Job> }
 data Refusal is Json { error: Text }
-
-pub const longest = 100_000
-
-// A slow server has one worker, which saves after each attempt, so work arrives much faster than
-// it's done. With no `memory`, its limit is the machine's.
-pub data Setup { data: Setting = "data", memory: Setting? = "512M", is_slow: Bool = false }
-
-// Starts the server, and waits until it says that it's ready.
-pub fn start(setup: Setup) -> exec.Child {
-  var variables: List<exec.EnvVar> = [exec.EnvVar { name: "DATA", value: setup.data }]
-  if setup.memory is some(limit) {
-    variables.push(exec.EnvVar { name: "STET_MEMORY", value: limit })
-  }
-
-  if setup.is_slow {
-    variables.push(exec.EnvVar { name: "WORKERS", value: "1" })
-    variables.push(exec.EnvVar { name: "SLICE_ATTEMPTS", value: "1" })
-  }
-
-  program = settings.program("PROGRAM") else panic("PROGRAM isn't set")
-  options = exec.Start {
-    output: :pipe,
-    error: :inherit,
-    settings: variables,
-    overrides: exec.any_environment(),
-  }
-
-  :started(server) = exec.start(program, options) else panic("the server didn't start")
-  if Exec.stream(server, :output)?.next() is none { panic("the server didn't start") }
-  server
-}
-
-pub fn stop(server: exec.Child) {
-  // On Windows, :term is a kill.
-  stopped = exec.stop(server, :term, 10s)
-  check(stopped is :exited(0) or Process.system() is :windows, "the server stops cleanly")
-}
 
 // A team's CI script.
 pub data Script { api: web.Client, team: Text }
@@ -106,16 +68,6 @@ pub fn hand_over(member: web.Client, team: Str, heir: web.Client) {
     "a team can be handed over",
   )
 }
-
-pub fn case_json(property: Str, vector: List<Int>) -> Text {
-  "\{\"property\":{property},\"vector\":{json.encode(vector)}}"
-}
-
-pub fn limited_json(property: Str, vector: List<Int>, limits: Str) -> Text {
-  "\{\"property\":{property},\"vector\":{json.encode(vector)},\"limits\":{limits}}"
-}
-
-pub fn sum_under(bound: Int) -> Text { "\{\"name\":\"sum_under_bound\",\"bound\":{bound}}" }
 
 pub fn Script.submit(self, case: Str) -> Text {
   @api.post_json<Made>("/teams/{@team}/jobs", case).id
@@ -171,57 +123,6 @@ pub fn Script.finished(self, id: Str) -> Job {
   panic("a job didn't finish")
 }
 
-pub fn check(holds: Bool, what: Literal) {
-  if not holds { panic("it isn't true that {what}") }
-}
-
 pub fn Script.newest_jobs(self) -> List<Job> {
   @api.get_json<Jobs>("/teams/{@team}/jobs?limit=200").jobs
-}
-
-pub fn neighbors_case(vector: List<Int>) -> Text {
-  case_json(`{"name":"no_equal_neighbors"}`, vector)
-}
-
-pub fn labeled_case(label: Str) -> Text {
-  property = json.object().put("name", "no_equal_neighbors")
-  json.object().object("property", property).put("vector", [4, 9, 9]).put("label", label).finish()
-}
-
-pub fn sevens(count: Size) -> Text { neighbors_case(List.filled(count, 7)) }
-
-// Checks that the service still has room for this member, their empty team and a newcomer.
-pub fn check_not_locked_out(member: web.Client, script: Script) {
-  id = script.submit_once(sevens(longest), "allowance") else panic("another team got 429")
-  check(script.finished(id).result == some([0, 0]), "another team can use its allowance")
-  _ = new_team(member)
-  _ = sign_up("newcomer")
-}
-
-// Three teams reach the shared limit with cases of `flood_length` items, and 101 others then use
-// their allowances of items, in `cases_each` cases.
-pub fn check_room_for_101(
-  setup: Setup,
-  flood_length: Size,
-  cases_each: Size,
-  case_of: fn(Size) -> Text,
-) {
-  require flood_length > 0 and cases_each > 0
-
-  server = start(setup)
-  founders = [sign_up("ann"), sign_up("bo")]
-  teams = List.filled_by(104, i => new_team(founders[i % 2]))
-  flood = case_of(flood_length)
-  fills = tasks.map_index(24, i => teams[i % 3].fill(flood))
-  check(
-    fills.sum(fill => fill.0) >= 10_240_000 / flood_length
-      and fills.all(fill => fill.1 == "507 service_full"),
-    "the shared limit is reached",
-  )
-
-  case = case_of(longest / cases_each)
-  answers =
-    tasks.map_index(101 * cases_each, max_tasks: 16, i => teams[3 + i % 101].answer_to(case))
-  check(answers.all(answer => answer == "201"), "there's room for 101 allowances")
-  stop(server)
 }
