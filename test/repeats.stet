@@ -1,26 +1,10 @@
 // Tries writes with an idempotency-key on the built server, for the memory that they take.
 import tasks
 import ./helpers/api { new_team, sign_up }
-import ./helpers/cases { labeled_case, neighbors_case }
+import ./helpers/cases { neighbors_case }
 import ./helpers/checks { check }
-import ./helpers/scenarios { check_not_locked_out }
+import ./helpers/scenarios { WriteFlood, check_write_flood }
 import ./helpers/server { Setup, start, stop }
-
-// Ann has a new team and key for each 900 writes. Together they're more than 64 MB can remember.
-fn check_flood() {
-  server = start(Setup { data: "flood", memory: "64M" })
-  (ann, bo) = (sign_up("ann"), sign_up("bo"))
-  (script, case) = (new_team(bo), labeled_case("x".repeat(200)))
-  _ = tasks.map_index(100, max_tasks: 16, _ => {
-    flooder = new_team(ann)
-    for i in 0..900 {
-      if not flooder.submit_and_delete(case, "{i}") { break }
-    }
-  })
-
-  check_not_locked_out(bo, script)
-  stop(server)
-}
 
 fn check_busy_day() {
   setup = Setup { data: "busy" }
@@ -40,5 +24,8 @@ fn check_busy_day() {
 
 fn main() {
   check_busy_day()
-  check_flood()
+
+  // Together these are more than 64 MB can remember.
+  flood = WriteFlood { teams: 100, keys_each: 1, writes_each: 900 }
+  check_write_flood(Setup { data: "flood", memory: "64M" }, flood)
 }

@@ -1,8 +1,8 @@
 // Whole scenarios that several scripts run, each with its own sizes.
 import tasks
 import web
-import ./api { Script, new_team, sign_up }
-import ./cases { longest, sevens }
+import ./api { Script, new_key, new_team, sign_up }
+import ./cases { labeled_case, longest, sevens }
 import ./checks { check }
 import ./server { Setup, start, stop }
 
@@ -12,6 +12,35 @@ pub fn check_not_locked_out(member: web.Client, script: Script) {
   check(script.finished(id).result == some([0, 0]), "another team can use its allowance")
   _ = new_team(member)
   _ = sign_up("newcomer")
+}
+
+// Each of an account's `teams` has `keys_each` keys, and each key sends `writes_each` cases with an
+// idempotency-key and deletes their jobs. One team then keeps `kept` of the longest cases.
+pub data WriteFlood { teams: Size, keys_each: Size, writes_each: Size, kept: Size = 0 }
+
+// Ann sends the flood, which mustn't lock Bo out.
+pub fn check_write_flood(setup: Setup, flood: WriteFlood) {
+  server = start(setup)
+  (ann, bo) = (sign_up("ann"), sign_up("bo"))
+  (script, case) = (new_team(bo), labeled_case("x".repeat(200)))
+  teams = tasks.map_index(flood.teams, max_tasks: 16, _ => {
+    first = new_team(ann)
+    keys = List.filled_by(flood.keys_each, i => if i == 0 {
+      copy first
+    } else {
+      new_key(ann, first.team)
+    })
+
+    _ = tasks.map(keys, max_tasks: 16, key => {
+      for i in 0..flood.writes_each { _ = key.submit_and_delete(case, "{i}") }
+    })
+
+    first
+  })
+
+  for _ in 0..flood.kept { _ = teams[0].submit(sevens(longest)) }
+  check_not_locked_out(bo, script)
+  stop(server)
 }
 
 // Three teams reach the shared limit with cases of `flood_length` items, and 101 others then use
