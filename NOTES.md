@@ -40,7 +40,8 @@
 - On an idle service with the default settings, any job finishes within 10 seconds.
 - A team's own jobs take turns too, by the machine's clock. One job uses one worker at a time, so a
   team with several jobs can use more workers than a team with one.
-- A slice that can't be saved is tried again every second, from the last saved step.
+- A slice that can't be saved is tried again every second, from the last saved step. `/healthz` gives
+  200 even while nothing can be saved.
 
 ### Room
 - Jobs within an allowance count toward the shared limit too. Once the service is past it in either
@@ -67,8 +68,6 @@
 ### Writes with an `idempotency-key`
 - 429 `too_many` comes after a route's own refusals, and before the 409 of a quota on jobs, teams or
   members. Deleting a job, key or team gives no writes back.
-- Once you've left or been removed from any team, repeating an earlier write gets 409 `already_done`
-  in place of its reply, whichever team it was for.
 
 ### Waits and open requests
 - A member's sessions, or a team's keys together, can have 128 requests open at once, and get 429
@@ -76,6 +75,7 @@
 - A bad `wait`, even an empty one, gets 400 before any 404.
 - A wait ends with 404 if its team is deleted, its member is removed or its key is revoked. If its
   session has ended meanwhile, it gets 401 in place of the job.
-- When the service is told to stop, every wait ends at once, with 200 and the job as it stands.
+- A wait that's answered early, for lack of room or because the service is stopping, ends at once with
+  200 and the job as it stands. Even a team's first wait may find no room.
 - For each 8 MiB of the memory limit, 21 requests can wait at once, so 1,344 with 512 MB. A third of
   that room is reserved, and a team can have four waits in it. The rest goes to whoever comes first.
