@@ -1,7 +1,7 @@
 // The rules on jobs and the room that they take, which State.rules applies to every change.
 part of state
 
-inline fn guard_job_ownership(before: State, after: State, edit tx: Tx) {
+fn guard_job_ownership(before: State, after: State, edit tx: Tx) {
   State { teams, jobs, .. } = after
 
   by_team = jobs.all_changes(before.jobs, ((team, _), old_job, job) => {
@@ -21,7 +21,7 @@ inline fn guard_job_ownership(before: State, after: State, edit tx: Tx) {
   }
 }
 
-inline fn guard_job_progress(before: State, after: State, edit tx: Tx) {
+fn guard_job_progress(before: State, after: State, edit tx: Tx) {
   starts_as_submitted = after.jobs.all_changes(before.jobs, ((team, _), old_job, job) => {
     if old_job is not none { return true }
     added = opened(job, team) else return true
@@ -55,7 +55,7 @@ inline fn guard_job_progress(before: State, after: State, edit tx: Tx) {
 }
 
 // Whether `rule` holds of each job that was edited, as it was before and as it is after.
-inline fn all_edited_jobs(before: State, after: State, rule: fn(Job, Job) -> Bool) -> Bool {
+fn all_edited_jobs(before: State, after: State, rule: fn(Job, Job) -> Bool) -> Bool {
   after.jobs.all_changes(before.jobs, ((team, _), old_job, job) => {
     earlier = opened(old_job, team) else return true
     later = opened(job, team) else return true
@@ -63,7 +63,7 @@ inline fn all_edited_jobs(before: State, after: State, rule: fn(Job, Job) -> Boo
   })
 }
 
-inline fn guard_room(before: State, after: State, edit tx: Tx) {
+fn guard_room(before: State, after: State, edit tx: Tx) {
   State { jobs, item_count, .. } = after
 
   tx.guard_rule(

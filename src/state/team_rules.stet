@@ -5,7 +5,7 @@ const max_teams_made = 100
 const max_teams_joined = 100
 const max_members_per_team = 1_000
 
-inline fn guard_makers(before: State, after: State, edit tx: Tx) {
+fn guard_makers(before: State, after: State, edit tx: Tx) {
   true_makers = after.teams.all_changes(before.teams, (id, old_team, team) => {
     later = opened(team, id) else return true
     earlier = opened(old_team, id) else return later.maker == some(tx.user_id)
@@ -22,7 +22,7 @@ inline fn guard_makers(before: State, after: State, edit tx: Tx) {
   )
 }
 
-inline fn guard_members(before: State, after: State, edit tx: Tx) {
+fn guard_members(before: State, after: State, edit tx: Tx) {
   State { teams, seats, .. } = after
 
   by_members = seats.all_changes(before.seats, ((team, member), _, _) => {
@@ -67,7 +67,7 @@ fn State.count_joined(self, member: Str) -> Int {
   @teams_of(member).count(team => not made.has(team))
 }
 
-inline fn guard_keys(before: State, after: State, edit tx: Tx) {
+fn guard_keys(before: State, after: State, edit tx: Tx) {
   revokes_keys = after.seats.all_changes(before.seats, ((team, member), _, seat) => {
     seat is not none or api_keys.list(tx.members, :team(team)).all(key => {
       after.teams.has(team) and (member == tx.user_id or key.creator != some(member))
